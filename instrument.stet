@@ -1,0 +1,57 @@
+// The hardware as the driver sees it. To drive a device, provide the Instrument port.
+
+pub module
+
+must not panic
+
+// The frequencies that the beam can flicker at, from coarse to fine. A period is the distance in
+// millimeters that delays the echo by one whole turn, which is half a wavelength.
+//
+// The four main tones settle a clear echo, even with any one of them left out. The periods aren't
+// multiples of each other, so that a surface beyond the range doesn't pass for a nearer one.
+pub table Tone | period: Int | is_main: Bool {
+  mhz_1        | 129_000     | true
+  mhz_3        | 45_000      | false
+  mhz_12       | 13_000      | true
+  mhz_33       | 4_600       | false
+  mhz_95       | 1_570       | true
+  mhz_268      | 560         | false
+  mhz_638      | 235         | true
+  mhz_937      | 160         | false
+}
+
+// A sample's lag counts this many steps to a turn.
+pub const turn = 65_536
+
+// The strength at which the detector saturates.
+pub const full_scale = 4_095
+
+// The most that noise may move an echo in any direction, in the units of its strength.
+pub const max_noise = 10
+
+// Each step halves the light that reaches the detector.
+pub const max_attenuation = 15
+pub type Attenuation = Int where 0 <= it <= max_attenuation
+
+// Where a shot goes. The internal path stands for a distance of zero, and isn't attenuated.
+pub type Beam = outside(Attenuation) | internal
+
+// The instrument's own clock, which never runs backward.
+pub type Milliseconds = Int where it >= 0
+
+// What one shot measured, and the conditions at the time.
+pub data Sample { lag: u16, strength: u16, time: Milliseconds, millidegrees: i32 }
+
+// A saturated sample's lag is meaningless, and so is its strength.
+pub fn Sample.is_saturated(self) -> Bool { @strength >= full_scale }
+
+pub port Instrument {
+  // The laser may be lit even after a fault.
+  laser_on() -> ready | fault
+
+  // Cuts the laser's power. It has to work in any state, including after a fault.
+  laser_off()
+
+  // Takes one sample. The laser has to be on.
+  shoot(tone: Tone, beam: Beam) -> sample(Sample) | fault
+}

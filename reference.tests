@@ -1,0 +1,47 @@
+import math { tau }
+
+fn sample(lag: u16, strength: u16 = 2_000) -> Sample {
+  Sample { lag, strength, time: 100_000, millidegrees: 20_000 }
+}
+
+test "a quarter of a turn is a quarter of the period, whatever the electronics add" {
+  delay = each(u16(0), 1_000, 60_000)
+  found = window(:mhz_12, sample(delay +% 16_384), sample(delay))
+  expect found == Window { period: 13_000, start: 3_196, width: 108 }
+}
+
+test "a window around zero starts at the end of the period" {
+  expect window(:mhz_638, sample(7), sample(7)) == Window { period: 235, start: 234, width: 2 }
+}
+
+test "a fainter echo has a wider window" {
+  // The tolerance is 163 + 1,049 + 53 steps, which is just under 251 mm on each side.
+  expect window(:mhz_12, sample(0, strength: 100), sample(0)).width == 502
+}
+
+test "a reference lasts for 30 seconds and half a degree, in either direction" {
+  reference = sample(0)
+  sign = each(1, -1)
+  expect is_fresh(reference, Sample { ..reference, time: 100_000 + sign * 30_000 })
+  expect not is_fresh(reference, Sample { ..reference, time: 100_000 + sign * 30_001 })
+  expect is_fresh(reference, Sample { ..reference, millidegrees: i32(20_000 + sign * 500) })
+  expect not is_fresh(reference, Sample { ..reference, millidegrees: i32(20_000 + sign * 501) })
+}
+
+type Usable = u16 where 100 <= it < 4_095
+
+test "the worst noise leaves the true distance in the window" (
+  tone: Tone,
+  distance: unwrap.Position,
+  delay: u16,
+  strength: Usable,
+  internal: Usable,
+) {
+  sign = each(1.0, -1.0)
+  noise = (10.0 / F64(strength)).asin() + (10.0 / F64(internal)).asin()
+  turns = F64(distance) / F64(tone.period) + sign * noise / tau
+  lag = u16.wrap((turns * 65_536.0).round().to_int() else panic("it's finite"))
+
+  found = window(tone, sample(lag +% delay, strength), sample(delay, internal))
+  expect (distance - found.start).floor_mod(found.period) <= found.width
+}
