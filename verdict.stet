@@ -1,0 +1,109 @@
+// Decides whether the frequencies that have been read so far settle the distance.
+//
+// Having one candidate isn't enough, since a bad reading often lands on a wrong one by chance. So
+// the candidate also has to stand with each frequency left out in turn.
+
+import ./unwrap { Position, Stretch, Windows, all_allow, candidates, is_sole_candidate }
+import ./unwrap { search_end, slot_count }
+
+must not panic
+
+// How many millimeters an answer may be out if every reading is right, and if any one is wrong.
+const max_error = 5
+const max_error_with_bad_reading = 25
+
+pub type Slot = Int where 0 <= it < slot_count
+
+// The accepted windows, and the one candidate that agrees with all of them.
+pub data Fix { millimeters: Position, candidate: Stretch, accepted: Windows }
+
+// If the verdict is `doubtful`, another frequency near that slot's is the likeliest to help. If
+// it's `contradictory`, at least two readings are wrong, and no further one can mend that.
+pub type Verdict = settled(Fix) | doubtful(Slot) | contradictory
+
+// The distance agrees with every window, except perhaps the one in `bad`.
+pub spec fn all_others_allow(windows: Windows, bad: Int, distance: Int) -> Bool {
+  every slot in 0..slot_count {
+    if slot != bad and windows[slot] is some(window) { unwrap.allows(window, distance) }
+  }
+}
+
+// The fix is in the only candidate, and at most one of the windows wasn't accepted.
+pub spec fn is_sound(fix: Fix, windows: Windows) -> Bool {
+  is_sole_candidate(fix.accepted, fix.candidate)
+    and fix.candidate.first <= fix.millimeters <= fix.candidate.last
+    and any left_out in 0..slot_count {
+      every slot in 0..slot_count { slot == left_out or fix.accepted[slot] == windows[slot] }
+    }
+}
+
+// Wherever the surface really is, the answer is close to it unless two readings are wrong.
+pub spec fn is_near_truth(answer: Int, windows: Windows) -> Bool {
+  every truth in 0..search_end {
+    (not all_allow(windows, truth) or (answer - truth).abs() <= 5) and every bad in 0..slot_count {
+      if all_others_allow(windows, bad, truth) { (answer - truth).abs() <= 25 }
+    }
+  }
+}
+
+pub fn judge(windows: Windows) -> Verdict {
+  claim if result is :settled(fix) { is_sound(fix, windows) }
+  claim if result is :settled(fix) { is_near_truth(fix.millimeters, windows) }
+  claim if result is :contradictory {
+    every bad in 0..slot_count {
+      every distance in 0..search_end { not all_others_allow(windows, bad, distance) }
+    }
+  }
+
+  match candidates(windows) {
+    :one(candidate) => confirm(windows, candidate)
+    :several => :doubtful(0)
+    :zero => set_one_aside(windows)
+  }
+}
+
+// Looks for the one reading that keeps the others from agreeing, and judges them without it.
+fn set_one_aside(windows: Windows) -> Verdict {
+  var suspect: Slot? = none
+  for slot in 0..slot_count {
+    if windows[slot] is none or candidates(without(windows, slot)) is :zero { continue }
+    if suspect is some(first) { return :doubtful(first) }
+    suspect = slot
+  }
+
+  bad = suspect else return :contradictory
+  others = without(windows, bad)
+  if candidates(others) is :one(candidate) and confirm(others, candidate) is :settled(fix) {
+    return :settled(fix)
+  }
+
+  :doubtful(bad)
+}
+
+// Settles on the middle of the only candidate, if it's narrow and rests on no single reading.
+fn confirm(windows: Windows, candidate: Stretch) -> Verdict {
+  millimeters = (candidate.first + candidate.last) / 2
+  if not is_within(candidate, max_error, millimeters) { return :doubtful(slot_count - 1) }
+
+  for slot in 0..slot_count {
+    if windows[slot] is none { continue }
+    :one(wider) = candidates(without(windows, slot)) else return :doubtful(slot)
+    if not is_within(wider, max_error_with_bad_reading, millimeters) { return :doubtful(slot) }
+  }
+
+  :settled(Fix { millimeters, candidate, accepted: windows })
+}
+
+fn is_within(stretch: Stretch, margin: Position, center: Position) -> Bool {
+  center - margin <= stretch.first and stretch.last <= center + margin
+}
+
+fn without(windows: Windows, slot: Slot) -> Windows {
+  claim every distance in 0..search_end {
+    all_allow(result, distance) == all_others_allow(windows, slot, distance)
+  }
+
+  var others = windows
+  others[slot] = none
+  others
+}

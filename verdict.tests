@@ -1,0 +1,63 @@
+import ./instrument { Tone }
+import ./unwrap { Window }
+
+const main_tones: List<Tone> = [:mhz_1, :mhz_12, :mhz_95, :mhz_638]
+
+// A window about as wide as a clear echo's, centered on the distance.
+fn window_at(tone: Tone, distance: Int) -> Window {
+  reach = tone.period.ceil_div(200)
+  Window { period: tone.period, start: (distance - reach).floor_mod(tone.period), width: 2 * reach }
+}
+
+fn read_at(tones: [Tone], distance: Int) -> Windows {
+  var windows: Windows = [none; slot_count]
+  for tone in tones { windows[Int(tone)] = window_at(tone, distance) }
+  windows
+}
+
+fn answer(windows: Windows) -> Int? {
+  if judge(windows) is :settled(fix) { fix.millimeters } else { none }
+}
+
+type Inside = Int where 10 <= it <= 100_000
+
+test "the four main tones settle any distance" (distance: Inside) {
+  expect answer(read_at(main_tones, distance)) == distance
+}
+
+test "no three of them do, though they have only one candidate" {
+  missing = each(main_tones)
+  windows = read_at(main_tones.filter(tone => tone != missing), 42_000)
+  expect candidates(windows) is :one(_)
+  expect judge(windows) is :doubtful(_)
+}
+
+test "with nothing read, the distance is in doubt" { expect judge(read_at([], 0)) is :doubtful(_) }
+
+test "a bad reading is set aside once the others can stand without it" {
+  bad = each(Tone.all)
+  var windows = read_at(Tone.all, 42_000)
+  windows[Int(bad)] = window_at(bad, 42_000 + bad.period / 3)
+  :settled(fix) = judge(windows) else panic("it should be settled")
+  expect fix.millimeters == 42_000
+  expect fix.accepted == read_at(Tone.all.filter(tone => tone != bad), 42_000)
+}
+
+test "a bad reading among the main tones alone leaves the distance in doubt" {
+  bad = each(main_tones)
+  var windows = read_at(main_tones, 42_000)
+  windows[Int(bad)] = window_at(bad, 42_000 + bad.period * each(1..20) / 20)
+  expect judge(windows) is :doubtful(_)
+}
+
+test "neither of two readings is set aside if either could be the bad one" {
+  var windows = read_at(Tone.all.filter(tone => tone != :mhz_268), 42_000)
+  windows[Int(Tone.mhz_937)] = window_at(:mhz_937, 42_006)
+  expect judge(windows) == :doubtful(Int(Tone.mhz_638))
+}
+
+test "two bad readings are a contradiction" {
+  var windows = read_at(Tone.all, 42_000)
+  for bad in [Tone.mhz_12, :mhz_638] { windows[Int(bad)] = window_at(bad, 42_000 + bad.period / 3) }
+  expect judge(windows) == :contradictory
+}
