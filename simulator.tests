@@ -1,0 +1,42 @@
+fn shoot(edit simulator: Simulator, tone: Tone, beam: Beam) -> Sample {
+  with Instrument = edit simulator {
+    _ = Instrument.laser_on()
+    :sample(sample) = Instrument.shoot(tone, beam) else panic("it isn't broken")
+    sample
+  }
+}
+
+fn is_near(value: Int, expected: Int, margin: Int) -> Bool { (value - expected).abs() <= margin }
+
+test "an echo lags the internal path by its share of a period" {
+  var simulator = Simulator([Surface { millimeters: 29_250.0 }])
+  echo = shoot(edit simulator, :mhz_12, :outside(0))
+  internal = shoot(edit simulator, :mhz_12, :internal)
+  expect is_near(echo.lag -% internal.lag, 16_384, 60)
+}
+
+test "each step of attenuation halves the echo, until it no longer saturates" {
+  var simulator = Simulator([Surface { millimeters: 10_000.0 }])
+  expect shoot(edit simulator, :mhz_1, :outside(2)).is_saturated()
+  expect is_near(shoot(edit simulator, :mhz_1, :outside(3)).strength, 2_247, 10)
+  expect is_near(shoot(edit simulator, :mhz_1, :outside(4)).strength, 1_123, 10)
+}
+
+test "two equal echoes half a period apart cancel" {
+  near = Surface { millimeters: 30_000.0, reflectance: 0.09 }
+  far = Surface { millimeters: 36_500.0, reflectance: 0.133_225 }
+  var simulator = Simulator([near, far])
+  expect shoot(edit simulator, :mhz_12, :outside(0)).strength < 10
+  expect shoot(edit simulator, :mhz_1, :outside(0)).strength > 1_000
+}
+
+test "the internal path drifts with temperature and with time" {
+  var simulator = Simulator([])
+  cold = shoot(edit simulator, :mhz_937, :internal)
+  simulator.millidegrees += 20_000
+  warm = shoot(edit simulator, :mhz_937, :internal)
+  simulator.wait(15m)
+  later = shoot(edit simulator, :mhz_937, :internal)
+  expect is_near(warm.lag -% cold.lag, turn * 8 / 160, 60)
+  expect is_near(later.lag -% warm.lag, turn * 3 / 160, 60)
+}
