@@ -1,0 +1,57 @@
+// Sets the attenuation so that an echo is strong, but doesn't saturate the detector.
+
+import ./instrument { Attenuation, Instrument, Sample, Tone }
+import ./instrument { full_scale, max_attenuation, max_noise }
+import ./refusal { Refusal }
+
+must not panic
+
+// An echo this strong isn't worth another shot.
+const good_strength = 512
+
+// The strongest echo to aim for. It leaves room for a tone that the detector is more sensitive to.
+const best_strength = 2_800
+
+// The setting is kept, since the next echo is usually about as bright as the last.
+pub type Attenuator { setting: Attenuation = 0 }
+
+// An unsaturated sample of the outside beam. It may still be faint.
+pub data Echo { sample: Sample, attenuation: Attenuation }
+
+pub fn Attenuator.catch_echo(edit self, tone: Tone) -> Echo fails Refusal {
+  claim if succeeds {
+    result.sample.strength < full_scale
+      and Instrument.shoot(tone, :outside(result.attenuation)) returned :sample(result.sample)
+  }
+
+  // A setting that has saturated is never tried again, so a flickering echo can't keep this going.
+  var least: Attenuation = 0
+  loop {
+    invariant least <= @setting
+    decreases (max_attenuation - least, @setting)
+
+    attenuation = @setting
+    :sample(sample) = Instrument.shoot(tone, :outside(attenuation)) else fail :instrument_fault
+    if sample.is_saturated() {
+      if attenuation == max_attenuation { fail :too_bright }
+
+      // Three steps leave a barely saturated echo strong enough to use. If that wasn't enough, it's
+      // far brighter, and it takes fewer shots to overshoot and come back.
+      @setting = min(attenuation + if least == 0 { 3 } else { 6 }, max_attenuation)
+      least = attenuation + 1
+      continue
+    }
+
+    @setting = max(least, attenuation - spare_steps(sample.strength))
+    if sample.strength >= good_strength or @setting == attenuation {
+      return Echo { sample, attenuation }
+    }
+  }
+}
+
+// Returns how many times an echo could double without passing the best strength.
+fn spare_steps(strength: u16) -> Int {
+  claim 0 <= result <= 64
+
+  max(Int(u32(best_strength / (Int(strength) + max_noise)).bit_width()) - 1, 0)
+}
