@@ -13,7 +13,9 @@ const good_strength = 512
 const best_strength = 2_800
 
 // The setting is kept, since the next echo is usually about as bright as the last.
-pub type Attenuator { setting: Attenuation = 0 }
+pub type Attenuator { setting: Attenuation }
+
+pub fn Attenuator.new() -> Attenuator { Attenuator { setting: 0 } }
 
 // An unsaturated sample of the outside beam. It may still be faint.
 pub data Echo { sample: Sample, attenuation: Attenuation }

@@ -30,7 +30,7 @@ test "a faint echo is returned once there's no attenuation left to remove" {
 }
 
 test "an echo that saturates at every setting is refused" {
-  var attenuator = Attenuator {}
+  var attenuator = Attenuator()
   expect catch_light(edit attenuator, 2e8) fails :too_bright
 }
 
@@ -50,7 +50,7 @@ Flicker is Instrument {
 }
 
 test "a flickering echo can't keep the search going" with Instrument = Flicker {} {
-  var attenuator = Attenuator {}
+  var attenuator = Attenuator()
   expect attenuator.catch_echo(:mhz_1).sample.strength == 0
   expect Instrument.shots <= 32
 }

@@ -17,6 +17,8 @@ const max_millidegrees_apart = 500
 // Room for the drift that a fresh reference still allows, and for stray light.
 const base_tolerance = turn / 400
 
+pub type Usable = Sample where is_usable(it)
+
 pub fn is_usable(sample: Sample) -> Bool {
   claim result == (min_strength <= sample.strength < full_scale)
 
@@ -30,8 +32,7 @@ pub fn is_fresh(reference: Sample, echo: Sample) -> Bool {
 }
 
 // Returns the distances that could have given this echo. A fainter echo gets a wider window.
-pub fn window(tone: Tone, echo: Sample, reference: Sample) -> Window {
-  require is_usable(echo), is_usable(reference)
+pub fn window(tone: Tone, echo: Usable, reference: Usable) -> Window {
   claim result.period == tone.period
 
   lag = Int(echo.lag -% reference.lag)

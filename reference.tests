@@ -28,14 +28,14 @@ test "a reference lasts for 30 seconds and half a degree, in either direction" {
   expect not is_fresh(reference, Sample { ..reference, millidegrees: i32(20_000 + sign * 501) })
 }
 
-type Usable = u16 where 100 <= it < 4_095
+type Strength = u16 where 100 <= it < 4_095
 
 test "the worst noise leaves the true distance in the window" (
   tone: Tone,
   distance: unwrap.Position,
   delay: u16,
-  strength: Usable,
-  internal: Usable,
+  strength: Strength,
+  internal: Strength,
 ) {
   sign = each(1.0, -1.0)
   noise = (10.0 / F64(strength)).asin() + (10.0 / F64(internal)).asin()

@@ -1,3 +1,5 @@
+import ./helpers { is_near }
+
 fn shoot(edit simulator: Simulator, tone: Tone, beam: Beam) -> Sample {
   with Instrument = edit simulator {
     _ = Instrument.laser_on()
@@ -5,8 +7,6 @@ fn shoot(edit simulator: Simulator, tone: Tone, beam: Beam) -> Sample {
     sample
   }
 }
-
-fn is_near(value: Int, expected: Int, margin: Int) -> Bool { (value - expected).abs() <= margin }
 
 test "an echo lags the internal path by its share of a period" {
   var simulator = Simulator([Surface { millimeters: 29_250.0 }])

@@ -1,0 +1,35 @@
+import ./instrument { Instrument }
+import ./rangefinder { Range, Rangefinder }
+import ./simulator { Simulator, Surface }
+
+// A driver and its simulated instrument.
+pub data Rig { driver: Rangefinder, simulator: Simulator, last_shots: Int = 0 }
+
+pub fn Rig.new(take scene: List<Surface>, seed: Int = 0) -> Rig {
+  Rig { driver: Rangefinder(), simulator: Simulator(scene, seed) }
+}
+
+// Measures once, and checks that the laser is off afterward, whatever the outcome.
+pub fn Rig.measure(edit self, range: Range = Range {}) -> Int {
+  shots_before = @simulator.shots
+  distance = with Instrument = edit @simulator { @driver.measure(range) } catch refusal {
+    @finish(shots_before)
+    fail refusal
+  }
+
+  @finish(shots_before)
+  distance
+}
+
+fn Rig.finish(edit self, shots_before: Int) {
+  if @simulator.is_laser_on { panic("the laser was left on") }
+  @last_shots = @simulator.shots - shots_before
+}
+
+pub fn wall(millimeters: Int, reflectance: F64 = 0.3) -> Surface {
+  Surface { millimeters: F64(millimeters), reflectance }
+}
+
+pub fn is_near(value: Int, expected: Int, margin: Int) -> Bool {
+  (value - expected).abs() <= margin
+}

@@ -1,0 +1,97 @@
+import sim
+import tasks
+import ./helpers { Rig, is_near, wall }
+
+// At the very last millimeter, noise decides whether the wall is in range.
+type Inside = Int where 0 <= it < 100_000
+
+test "a clear wall is measured to within a millimeter" (distance: Inside, seed: u16) {
+  var rig = Rig([wall(distance, reflectance: 1.5)], seed)
+  expect is_near(rig.measure(), distance, 1)
+}
+
+test "a wall takes eight shots at first, and four while the references last" {
+  var rig = Rig([wall(42_000)])
+  expect is_near(rig.measure(), 42_000, 1) and rig.last_shots == 8
+  rig.simulator.wait(29s)
+  expect is_near(rig.measure(), 42_000, 1) and rig.last_shots == 4
+}
+
+test "a stale reference is measured again" {
+  var rig = Rig([wall(42_000)])
+  _ = rig.measure()
+  match each(0..4) {
+    0 => rig.simulator.wait(31s)
+    1 => rig.simulator.wait(15m)
+    2 => rig.simulator.millidegrees += 600
+    else => rig.simulator.millidegrees -= 30_000
+  }
+
+  expect is_near(rig.measure(), 42_000, 1) and rig.last_shots == 8
+}
+
+test "a reference that's stale as soon as it's taken isn't used" {
+  var rig = Rig([wall(42_000)])
+  rig.simulator.millidegrees_per_shot = 501
+  expect rig.measure() fails :drifting
+}
+
+test "a saturated or dark reference is refused, and isn't kept" {
+  var rig = Rig([wall(42_000)])
+  rig.simulator.internal_strength = each(u16(0), 80, 4_200)
+  expect rig.measure() fails :bad_reference
+  rig.simulator.internal_strength = 3_000
+  expect is_near(rig.measure(), 42_000, 1) and rig.last_shots == 8
+}
+
+test "the sky is refused after one shot" {
+  var rig = Rig([])
+  expect rig.measure() fails :too_faint
+  expect rig.last_shots == 1
+}
+
+test "a prism at arm's length is too bright" {
+  var rig = Rig([wall(600, reflectance: 500.0)])
+  expect rig.measure() fails :too_bright
+}
+
+test "a surface outside the range is refused" {
+  var rig = Rig([wall(42_000)])
+  expect rig.measure(Range { nearest: 42_002 }) fails :too_near
+  expect rig.measure(Range { farthest: 41_998 }) fails :too_far
+  rig.simulator.scene = [wall(each(100_002, 119_000), reflectance: 10.0)]
+  expect rig.measure() fails :too_far
+}
+
+test "a fault at any shot is reported, and the next measurement works" {
+  var rig = Rig([wall(42_000)])
+  rig.simulator.breaks_after = each(0..8)
+  expect rig.measure() fails :instrument_fault
+  rig.simulator.breaks_after = none
+  expect is_near(rig.measure(), 42_000, 1)
+}
+
+// Reports whether the laser is lit, and panics if it's asked to shoot.
+shared type Panicky { is_lit: Bool = false }
+
+Panicky is Instrument {
+  fn laser_on(edit self) -> Instrument.laser_on {
+    @is_lit = true
+    :ready
+  }
+
+  fn laser_off(edit self) { @is_lit = false }
+
+  fn shoot(self, _tone: Tone, _beam: instrument.Beam) -> Instrument.shoot { panic("a bug") }
+}
+
+test "the laser is off after a panic in the provider" with Instrument = Panicky {} {
+  sim.allow_panics(1)
+  expect tasks.isolated(() => {
+    var driver = Rangefinder()
+    driver.measure()
+  }) fails tasks.StopReport { .. }
+
+  expect Instrument.laser_on called
+  expect not Instrument.is_lit
+}
