@@ -32,6 +32,24 @@ pub fn Rangefinder.new() -> Rangefinder {
 // Returns the distance to the surface in the beam, or fails with the reason for giving none.
 pub fn Rangefinder.measure(edit self, range: Range = Range {}) -> Millimeters fails Refusal
     uses instrument.Instrument {
+  // **A distance** is in range, and in the only candidate that the accepted frequencies leave.
+  claim if succeeds {
+    range.nearest <= result <= range.farthest
+      and any verdict.judge(windows) returned :settled(fix) {
+        result == fix.millimeters and verdict.is_sound(fix, windows)
+      }
+  }
+
+  claim before verdict.judge(windows) { are_the_readings(windows) }
+
+  // **The truth** is within 5 mm if every reading is right, and 25 mm if any one is wrong.
+  claim if succeeds {
+    any verdict.judge(windows) returned :settled(_) { verdict.is_near_truth(result, windows) }
+  }
+
+  // **No shot** is taken once the distance is settled.
+  claim before Instrument.shoot(_, _) { not verdict.judge returned :settled(_) }
+
   // **The laser** is on for every shot, and off after every outcome.
   claim before Instrument.shoot(_, _) {
     Instrument.laser_on returned :ready and Instrument.laser_off never called
@@ -74,20 +92,52 @@ pub fn Rangefinder.measure(edit self, range: Range = Range {}) -> Millimeters fa
   distance
 }
 
+// The slots hold every reading that this measurement has taken, and nothing else.
+spec fn are_the_readings(windows: Windows) -> Bool {
+  (every reference.window(tone, _, _) returned window { windows[Int(tone)] == window })
+    and every tone: Tone {
+      windows[Int(tone)] is none or reference.window(tone) returned _
+    }
+}
+
 // Turns the laser off when it's dropped, which also covers a panic in the instrument's provider.
 unique type Laser {} cleanup Instrument.laser_off()
 
 fn Rangefinder.find_distance(edit self) -> Position fails Refusal {
   var windows: Windows = [none; slot_count]
-  for tone in Tone.all {
-    if tone.is_main { windows[Int(tone)] = @read(tone) }
+  for slot, tone in Tone.all {
+    invariant are_the_readings(windows)
+    invariant every later in slot..slot_count { windows[later] is none }
+
+    if tone.is_main { windows[slot] = @read(tone) }
   }
 
-  match verdict.judge(windows) {
-    :settled(fix) => fix.millimeters
-    :contradictory => fail :disagreement
-    :doubtful(_) => fail :ambiguous
+  loop {
+    invariant are_the_readings(windows)
+    decreases windows.count(window => window is none)
+
+    match verdict.judge(windows) {
+      :settled(fix) => return fix.millimeters
+      :contradictory => fail :disagreement
+      :doubtful(slot) => {
+        tone = nearest_unread(windows, slot) else fail :ambiguous
+        windows[Int(tone)] = @read(tone)
+      }
+    }
   }
+}
+
+// Returns the unread tone that can best stand in for the one in the slot. A tie goes to the finer.
+fn nearest_unread(windows: Windows, slot: verdict.Slot) -> Tone? {
+  claim if result is some(tone) { windows[Int(tone)] is none }
+
+  for apart in 0..slot_count {
+    for near in [slot + apart, slot - apart] {
+      if 0 <= near < slot_count and windows[near] is none { return Tone.all[near] }
+    }
+  }
+
+  none
 }
 
 // The echo comes first, so that no shot is spent on a reference if there's nothing to correct.

@@ -95,3 +95,41 @@ test "the laser is off after a panic in the provider" with Instrument = Panicky 
   expect Instrument.laser_on called
   expect not Instrument.is_lit
 }
+
+test "a frequency that slips is outvoted by added ones" (distance: Inside, slip: u16, seed: u16) {
+  var rig = Rig([wall(distance, reflectance: 1.5)], seed)
+  rig.simulator.slips[each(Tone.all)] = slip
+  expect is_near(rig.measure(), distance, 25)
+}
+
+test "a slip takes one more tone to outvote" {
+  var rig = Rig([wall(42_000)])
+  rig.simulator.slips[:mhz_1] = 20_000
+  _ = rig.measure()
+  expect is_near(rig.measure(), 42_000, 1) and rig.last_shots == 5
+}
+
+test "two slips are refused" {
+  var rig = Rig([wall(42_000)])
+  rig.simulator.slips = Map.of_pairs([(Tone.mhz_12, u16(21_000)), (Tone.mhz_638, u16(30_000))])
+  expect rig.measure() fails :disagreement
+}
+
+test "frequencies are added when a faint echo and a dim reference leave doubt" {
+  var rig = Rig([wall(95_000, reflectance: 0.25)])
+  _ = rig.measure()
+  expect is_near(rig.measure(), 95_000, 2) and rig.last_shots == 4
+
+  rig.simulator.internal_strength = 200
+  rig.simulator.wait(1m)
+  _ = rig.measure()
+  expect is_near(rig.measure(), 95_000, 2) and rig.last_shots > 4
+}
+
+test "a prism beyond the search doesn't pass for a nearer surface" {
+  var rig = Rig([])
+  for distance in 120_100..1_000_000 by 997 {
+    rig.simulator.scene = [wall(distance, reflectance: 500.0)]
+    expect rig.measure() fails _
+  }
+}
