@@ -30,6 +30,13 @@ pub fn wall(millimeters: Int, reflectance: F64 = 0.3) -> Surface {
   Surface { millimeters: F64(millimeters), reflectance }
 }
 
+// A surface whose echo is `ratio` times as bright as the other's.
+pub fn leaf(millimeters: Int, other: Surface, ratio: F64) -> Surface {
+  distance = F64(millimeters)
+  falloff = (distance * distance + 90_000.0) / (other.millimeters * other.millimeters + 90_000.0)
+  Surface { millimeters: distance, reflectance: other.reflectance * ratio * falloff }
+}
+
 pub fn is_near(value: Int, expected: Int, margin: Int) -> Bool {
   (value - expected).abs() <= margin
 }

@@ -5,6 +5,7 @@
 pub module
 
 import ./attenuator { Attenuator }
+import ./brightness { Brightness }
 import ./instrument { Instrument, Sample, Tone }
 import ./reference
 import ./refusal
@@ -45,6 +46,17 @@ pub fn Rangefinder.measure(edit self, range: Range = Range {}) -> Millimeters fa
   // **The truth** is within 5 mm if every reading is right, and 25 mm if any one is wrong.
   claim if succeeds {
     any verdict.judge(windows) returned :settled(_) { verdict.is_near_truth(result, windows) }
+  }
+
+  // **No two echoes** behind a distance differ in brightness by more than the noise allows.
+  claim if succeeds {
+    every brightness.of(_, _) returned one {
+      every brightness.of(_, _) returned other { one.least <= other.most }
+    }
+  }
+
+  claim before reference.window(_, sample, internal) {
+    last brightness.of(echo, internal) returned _ and echo.sample == sample
   }
 
   // **No shot** is taken once the distance is settled.
@@ -100,20 +112,25 @@ spec fn are_the_readings(windows: Windows) -> Bool {
     }
 }
 
+spec fn fits_every_echo(seen: Brightness) -> Bool {
+  seen.least <= seen.most
+    and every brightness.of(_, _) returned one { one.least <= seen.least and seen.most <= one.most }
+}
+
 // Turns the laser off when it's dropped, which also covers a panic in the instrument's provider.
 unique type Laser {} cleanup Instrument.laser_off()
 
 fn Rangefinder.find_distance(edit self) -> Position fails Refusal {
-  var windows: Windows = [none; slot_count]
+  var windows: Windows = [none; slot_count], seen = brightness.unknown
   for slot, tone in Tone.all {
-    invariant are_the_readings(windows)
+    invariant are_the_readings(windows) and fits_every_echo(seen)
     invariant every later in slot..slot_count { windows[later] is none }
 
-    if tone.is_main { windows[slot] = @read(tone) }
+    if tone.is_main { windows[slot] = @read(tone, edit seen) }
   }
 
   loop {
-    invariant are_the_readings(windows)
+    invariant are_the_readings(windows) and fits_every_echo(seen)
     decreases windows.count(window => window is none)
 
     match verdict.judge(windows) {
@@ -121,7 +138,7 @@ fn Rangefinder.find_distance(edit self) -> Position fails Refusal {
       :contradictory => fail :disagreement
       :doubtful(slot) => {
         tone = nearest_unread(windows, slot) else fail :ambiguous
-        windows[Int(tone)] = @read(tone)
+        windows[Int(tone)] = @read(tone, edit seen)
       }
     }
   }
@@ -140,11 +157,18 @@ fn nearest_unread(windows: Windows, slot: verdict.Slot) -> Tone? {
   none
 }
 
-// The echo comes first, so that no shot is spent on a reference if there's nothing to correct.
-fn Rangefinder.read(edit self, tone: Tone) -> Window fails Refusal {
+// Reads one tone, and narrows `seen` to the brightness that fits its echo too.
+fn Rangefinder.read(edit self, tone: Tone, edit seen: Brightness) -> Window fails Refusal {
+  // The echo comes first, so that no shot is spent on a reference if there's nothing to correct.
   echo = @attenuator.catch_echo(tone)
-  if not reference.is_usable(echo.sample) { fail :too_faint }
-  reference.window(tone, echo.sample, @fresh_reference(tone, echo.sample))
+  is_faint = not reference.is_usable(echo.sample)
+  if is_faint and seen == brightness.unknown { fail :too_faint }
+
+  // A later echo may be faint because a leaf's cancels it, so that's looked for first.
+  internal = @fresh_reference(tone, echo.sample)
+  seen = seen.overlap(brightness.of(echo, internal)) else fail :leaf_in_beam
+  if is_faint { fail :too_faint }
+  reference.window(tone, echo.sample, internal)
 }
 
 fn Rangefinder.fresh_reference(edit self, tone: Tone, echo: Sample) -> reference.Usable

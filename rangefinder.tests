@@ -1,6 +1,6 @@
 import sim
 import tasks
-import ./helpers { Rig, is_near, wall }
+import ./helpers { Rig, is_near, leaf, wall }
 
 // At the very last millimeter, noise decides whether the wall is in range.
 type Inside = Int where 0 <= it < 100_000
@@ -132,4 +132,29 @@ test "a prism beyond the search doesn't pass for a nearer surface" {
     rig.simulator.scene = [wall(distance, reflectance: 500.0)]
     expect rig.measure() fails _
   }
+}
+
+test "a leaf is noticed, however it compares with the wall" {
+  target = wall(42_000)
+  var rig = Rig([target, leaf(each(3_000, 30_000, 41_000, 41_900), target, each(0.2, 1.0, 5.0))])
+  expect rig.measure() fails :leaf_in_beam
+}
+
+test "a leaf whose echo cancels the wall's at one tone isn't taken for a faint echo" {
+  target = wall(42_000)
+  var rig = Rig([target, leaf(42_000 - 6_500, target, 1.0)])
+  expect rig.measure() fails :leaf_in_beam
+  expect rig.last_shots == 4  // It stops after two tones and their references.
+}
+
+test "a leaf too faint to matter doesn't spoil the measurement" {
+  target = wall(42_000)
+  var rig = Rig([target, leaf(each(3_000, 30_000, 41_900), target, 0.005)])
+  expect is_near(rig.measure(), 42_000, 1)
+}
+
+test "a leaf that fills the beam is only caught by the range" {
+  var rig = Rig([wall(3_000)])
+  expect is_near(rig.measure(), 3_000, 1)
+  expect rig.measure(Range { nearest: 20_000 }) fails :too_near
 }

@@ -1,6 +1,7 @@
 // The reasons for giving no distance.
 
 pub type Refusal =
+  | leaf_in_beam
   | too_faint
   | too_bright
   | too_near
@@ -14,6 +15,7 @@ pub type Refusal =
 Refusal is Shown {
   fn text(self) -> Text {
     match self {
+      :leaf_in_beam => "a leaf or some other surface shares the beam"
       :too_faint => "the echo is too faint"
       :too_bright => "the echo saturates the detector, even at full attenuation"
       :too_near => "the surface is nearer than the range allows"
