@@ -7,17 +7,18 @@ must not panic
 // The frequencies that the beam can flicker at, from coarse to fine. A period is the distance in
 // millimeters that delays the echo by one whole turn, which is half a wavelength.
 //
-// The four main tones settle a clear echo, even with any one of them left out. The periods aren't
-// multiples of each other, so that a surface beyond the range doesn't pass for a nearer one.
+// The main periods come from a search for three things, which tests check. Any three of them settle
+// a clear echo. A surface beyond the range doesn't pass for a nearer one. And there's no gap
+// between two surfaces at which their blend looks like one surface at all four.
 pub table Tone | period: Int | is_main: Bool {
-  mhz_1        | 129_000     | true
-  mhz_3        | 45_000      | false
-  mhz_12       | 13_000      | true
-  mhz_33       | 4_600       | false
-  mhz_95       | 1_570       | true
-  mhz_268      | 560         | false
-  mhz_638      | 235         | true
-  mhz_937      | 160         | false
+  mhz_1        | 121_000     | true
+  mhz_4        | 42_000      | false
+  mhz_10       | 14_700      | true
+  mhz_27       | 5_600       | false
+  mhz_84       | 1_780       | true
+  mhz_246      | 610         | false
+  mhz_678      | 221         | true
+  mhz_920      | 163         | false
 }
 
 // A sample's lag counts this many steps to a turn.

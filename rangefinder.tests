@@ -102,16 +102,16 @@ test "a frequency that slips is outvoted by added ones" (distance: Inside, slip:
   expect is_near(rig.measure(), distance, 25)
 }
 
-test "a slip takes one more tone to outvote" {
+test "a slip takes two more tones to outvote" {
   var rig = Rig([wall(42_000)])
   rig.simulator.slips[:mhz_1] = 20_000
   _ = rig.measure()
-  expect is_near(rig.measure(), 42_000, 1) and rig.last_shots == 5
+  expect is_near(rig.measure(), 42_000, 1) and rig.last_shots == 6
 }
 
 test "two slips are refused" {
   var rig = Rig([wall(42_000)])
-  rig.simulator.slips = Map.of_pairs([(Tone.mhz_12, u16(21_000)), (Tone.mhz_638, u16(30_000))])
+  rig.simulator.slips = Map.of_pairs([(Tone.mhz_10, u16(21_000)), (Tone.mhz_678, u16(30_000))])
   expect rig.measure() fails :disagreement
 }
 
@@ -142,7 +142,7 @@ test "a leaf is noticed, however it compares with the wall" {
 
 test "a leaf whose echo cancels the wall's at one tone isn't taken for a faint echo" {
   target = wall(42_000)
-  var rig = Rig([target, leaf(42_000 - 6_500, target, 1.0)])
+  var rig = Rig([target, leaf(42_000 - 7_350, target, 1.0)])
   expect rig.measure() fails :leaf_in_beam
   expect rig.last_shots == 4  // It stops after two tones and their references.
 }
@@ -157,4 +157,18 @@ test "a leaf that fills the beam is only caught by the range" {
   var rig = Rig([wall(3_000)])
   expect is_near(rig.measure(), 3_000, 1)
   expect rig.measure(Range { nearest: 20_000 }) fails :too_near
+}
+
+// A blend is hardest to notice when it's faint, and when the two surfaces are about equally bright.
+test "no gap between a faint wall and a leaf gives a distance between them" {
+  var rig = Rig([]), blends = List<Int>()
+  target = wall(99_000, reflectance: 0.3)
+  ratio = each(0.25, 0.5, 0.75, 1.0)
+  for gap in 60..99_000 {
+    rig.simulator.scene = [target, leaf(99_000 - gap, target, ratio)]
+    found = rig.measure() catch _ { continue }
+    if not is_near(found, 99_000, 25) and not is_near(found, 99_000 - gap, 25) { blends.push(gap) }
+  }
+
+  expect blends == []
 }

@@ -6,17 +6,17 @@ fn sample(lag: u16, strength: u16 = 2_000) -> Sample {
 
 test "a quarter of a turn is a quarter of the period, whatever the electronics add" {
   delay = each(u16(0), 1_000, 60_000)
-  found = window(:mhz_12, sample(delay +% 16_384), sample(delay))
-  expect found == Window { period: 13_000, start: 3_196, width: 108 }
+  found = window(:mhz_10, sample(delay +% 16_384), sample(delay))
+  expect found == Window { period: 14_700, start: 3_614, width: 122 }
 }
 
 test "a window around zero starts at the end of the period" {
-  expect window(:mhz_638, sample(7), sample(7)) == Window { period: 235, start: 234, width: 2 }
+  expect window(:mhz_678, sample(7), sample(7)) == Window { period: 221, start: 220, width: 2 }
 }
 
 test "a fainter echo has a wider window" {
-  // The tolerance is 163 + 1,049 + 53 steps, which is just under 251 mm on each side.
-  expect window(:mhz_12, sample(0, strength: 100), sample(0)).width == 502
+  // The tolerance is 163 + 1,049 + 53 steps, which is just under 284 mm on each side.
+  expect window(:mhz_10, sample(0, strength: 100), sample(0)).width == 568
 }
 
 test "a reference lasts for 30 seconds and half a degree, in either direction" {

@@ -9,9 +9,9 @@ fn shoot(edit simulator: Simulator, tone: Tone, beam: Beam) -> Sample {
 }
 
 test "an echo lags the internal path by its share of a period" {
-  var simulator = Simulator([Surface { millimeters: 29_250.0 }])
-  echo = shoot(edit simulator, :mhz_12, :outside(0))
-  internal = shoot(edit simulator, :mhz_12, :internal)
+  var simulator = Simulator([Surface { millimeters: 33_075.0 }])
+  echo = shoot(edit simulator, :mhz_10, :outside(0))
+  internal = shoot(edit simulator, :mhz_10, :internal)
   expect is_near(echo.lag -% internal.lag, 16_384, 60)
 }
 
@@ -24,19 +24,19 @@ test "each step of attenuation halves the echo, until it no longer saturates" {
 
 test "two equal echoes half a period apart cancel" {
   near = Surface { millimeters: 30_000.0, reflectance: 0.09 }
-  far = Surface { millimeters: 36_500.0, reflectance: 0.133_225 }
+  far = Surface { millimeters: 37_350.0, reflectance: 0.139_5 }
   var simulator = Simulator([near, far])
-  expect shoot(edit simulator, :mhz_12, :outside(0)).strength < 10
+  expect shoot(edit simulator, :mhz_10, :outside(0)).strength < 10
   expect shoot(edit simulator, :mhz_1, :outside(0)).strength > 1_000
 }
 
 test "the internal path drifts with temperature and with time" {
   var simulator = Simulator([])
-  cold = shoot(edit simulator, :mhz_937, :internal)
+  cold = shoot(edit simulator, :mhz_920, :internal)
   simulator.millidegrees += 20_000
-  warm = shoot(edit simulator, :mhz_937, :internal)
+  warm = shoot(edit simulator, :mhz_920, :internal)
   simulator.wait(15m)
-  later = shoot(edit simulator, :mhz_937, :internal)
-  expect is_near(warm.lag -% cold.lag, turn * 8 / 160, 60)
-  expect is_near(later.lag -% warm.lag, turn * 3 / 160, 60)
+  later = shoot(edit simulator, :mhz_920, :internal)
+  expect is_near(warm.lag -% cold.lag, turn * 8 / 163, 60)
+  expect is_near(later.lag -% warm.lag, turn * 3 / 163, 60)
 }

@@ -6,7 +6,8 @@
 
 must not panic
 
-pub const max_period = 129_000
+// This is longer than any tone's period.
+pub const max_period = 1 << 17
 
 // The search goes well past the instrument's range. Otherwise a surface just beyond it would be cut
 // off at the edge, and look like a precise reading of the last millimeter.

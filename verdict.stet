@@ -12,6 +12,10 @@ must not panic
 const max_error = 5
 const max_error_with_bad_reading = 25
 
+// How many readings it takes to outvote one. A disagreement often means a leaf, and with a choice
+// of which reading to drop, four others can agree on a blend of two surfaces by chance.
+const min_majority = 5
+
 pub type Slot = Int where 0 <= it < slot_count
 
 // The accepted windows, and the one candidate that agrees with all of them.
@@ -73,6 +77,7 @@ fn set_one_aside(windows: Windows) -> Verdict {
 
   bad = suspect else return :contradictory
   others = without(windows, bad)
+  if others.count(window => window is not none) < min_majority { return :doubtful(bad) }
   if candidates(others) is :one(candidate) and confirm(others, candidate) is :settled(fix) {
     return :settled(fix)
   }

@@ -1,7 +1,7 @@
 import ./instrument { Tone }
 import ./unwrap { Window }
 
-const main_tones: List<Tone> = [:mhz_1, :mhz_12, :mhz_95, :mhz_638]
+const main_tones: List<Tone> = [:mhz_1, :mhz_10, :mhz_84, :mhz_678]
 
 // A window about as wide as a clear echo's, centered on the distance.
 fn window_at(tone: Tone, distance: Int) -> Window {
@@ -46,18 +46,24 @@ test "a bad reading is set aside once the others can stand without it" {
 test "a bad reading among the main tones alone leaves the distance in doubt" {
   bad = each(main_tones)
   var windows = read_at(main_tones, 42_000)
-  windows[Int(bad)] = window_at(bad, 42_000 + bad.period * each(1..20) / 20)
-  expect judge(windows) is :doubtful(_)
+  error = bad.period * each(1..20) / 20
+  windows[Int(bad)] = window_at(bad, 42_000 + error)
+  if error == 11 {
+    // The finest window is so little out that it still touches the next one.
+    expect answer(windows) == 42_009
+  } else {
+    expect judge(windows) is :doubtful(_)
+  }
 }
 
 test "neither of two readings is set aside if either could be the bad one" {
-  var windows = read_at(Tone.all.filter(tone => tone != :mhz_268), 42_000)
-  windows[Int(Tone.mhz_937)] = window_at(:mhz_937, 42_006)
-  expect judge(windows) == :doubtful(Int(Tone.mhz_638))
+  var windows = read_at(Tone.all.filter(tone => tone != :mhz_246), 42_000)
+  windows[Int(Tone.mhz_920)] = window_at(:mhz_920, 42_006)
+  expect judge(windows) == :doubtful(Int(Tone.mhz_678))
 }
 
 test "two bad readings are a contradiction" {
   var windows = read_at(Tone.all, 42_000)
-  for bad in [Tone.mhz_12, :mhz_638] { windows[Int(bad)] = window_at(bad, 42_000 + bad.period / 3) }
+  for bad in [Tone.mhz_10, :mhz_678] { windows[Int(bad)] = window_at(bad, 42_000 + bad.period / 3) }
   expect judge(windows) == :contradictory
 }
