@@ -17,7 +17,8 @@ pub type Attenuator { setting: Attenuation }
 
 pub fn Attenuator.new() -> Attenuator { Attenuator { setting: 0 } }
 
-// An unsaturated sample of the outside beam. It may still be faint.
+// An unsaturated sample of the outside beam. It's only weak if there was no attenuation left to
+// remove.
 pub data Echo { sample: Sample, attenuation: Attenuation }
 
 pub fn Attenuator.catch_echo(edit self, tone: Tone) -> Echo fails Refusal {
@@ -45,9 +46,10 @@ pub fn Attenuator.catch_echo(edit self, tone: Tone) -> Echo fails Refusal {
     }
 
     @setting = max(least, attenuation - spare_steps(sample.strength))
-    if sample.strength >= good_strength or @setting == attenuation {
-      return Echo { sample, attenuation }
-    }
+    if sample.strength >= good_strength or attenuation == 0 { return Echo { sample, attenuation } }
+
+    // A steady echo can't be weak one step after it saturated, so something moved in the beam.
+    if @setting == attenuation { fail :leaf_in_beam }
   }
 }
 

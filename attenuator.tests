@@ -49,8 +49,8 @@ Flicker is Instrument {
   }
 }
 
-test "a flickering echo can't keep the search going" with Instrument = Flicker {} {
+test "a flickering echo is put down to a leaf" with Instrument = Flicker {} {
   var attenuator = Attenuator()
-  expect attenuator.catch_echo(:mhz_1).sample.strength == 0
+  expect attenuator.catch_echo(:mhz_1) fails :leaf_in_beam
   expect Instrument.shots <= 32
 }
