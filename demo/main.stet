@@ -1,0 +1,41 @@
+// Surveys a ruin in a forest with the simulated instrument.
+import rangefinder { Range, Rangefinder }
+import ../instrument { Instrument }
+import ../simulator { Simulator, Surface }
+
+fn sight(label: Str, edit driver: Rangefinder, edit device: Simulator, range: Range = Range {}) {
+  shots_before = device.shots
+  outcome = with Instrument = edit device {
+    ("{driver.measure(range)} mm") catch refusal { "refused: {refusal}" }
+  }
+
+  shots = (device.shots - shots_before).with_noun("shot", "shots")
+  Console.print("{label.pad_end(30)} {shots.pad_start(8)}  {outcome}")
+}
+
+fn main() {
+  wall = Surface { millimeters: 42_137.0 }
+  leaf = Surface { millimeters: 6_480.0, reflectance: 0.2 }
+  var driver = Rangefinder(), device = Simulator([wall])
+
+  sight("The temple wall", edit driver, edit device)
+  sight("Again", edit driver, edit device)
+
+  device.scene = [Surface { ..wall, share: 0.98 }, Surface { ..leaf, share: 0.02 }]
+  sight("A leaf's edge in the beam", edit driver, edit device)
+
+  device.scene = [leaf]
+  sight("The leaf hides the wall", edit driver, edit device, Range { nearest: 20_000 })
+
+  device.scene = [wall]
+  device.slips[:mhz_84] = 20_000
+  sight("One frequency slips", edit driver, edit device)
+
+  device.slips.clear()
+  device.wait(45m)
+  device.millidegrees += 12_000
+  sight("After lunch, in the sun", edit driver, edit device)
+
+  device.scene = []
+  sight("A gap in the canopy", edit driver, edit device)
+}
