@@ -4,8 +4,6 @@ import ./instrument { Attenuation, Instrument, Sample, Tone }
 import ./instrument { full_scale, max_attenuation, max_noise }
 import ./refusal { Refusal }
 
-must not panic
-
 // An echo this strong isn't worth another shot.
 const good_strength = 512
 

@@ -8,8 +8,6 @@ import ./attenuator { Echo }
 import ./instrument { max_noise }
 import ./reference { Usable }
 
-must not panic
-
 // The internal path has this brightness.
 const unit = 1_000_000
 

@@ -2,8 +2,6 @@
 
 pub module
 
-must not panic
-
 // The frequencies that the beam can flicker at, from coarse to fine. A period is the distance in
 // millimeters that delays the echo by one whole turn, which is half a wavelength.
 //

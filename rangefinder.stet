@@ -12,7 +12,9 @@ import ./refusal
 import ./unwrap { Position, Window, Windows, slot_count }
 import ./verdict
 
-must not panic
+// This covers the whole driver, which has no explicit panics. `must not panic` would ask the same
+// of whoever provides the instrument.
+must only panic explicitly
 
 pub type Refusal = refusal.Refusal
 

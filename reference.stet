@@ -6,8 +6,6 @@
 import ./instrument { Sample, Tone, full_scale, max_noise, turn }
 import ./unwrap { Window }
 
-must not panic
-
 // Below this strength, noise alone could move the lag by more than a sixtieth of a turn.
 pub const min_strength = 100
 

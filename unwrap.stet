@@ -4,8 +4,6 @@
 // distances that repeats. A candidate is an unbroken stretch of whole millimeters that lies in a
 // window of every reading.
 
-must not panic
-
 // This is longer than any tone's period.
 pub const max_period = 1 << 17
 

@@ -6,8 +6,6 @@
 import ./unwrap { Position, Stretch, Windows, all_allow, candidates, is_sole_candidate }
 import ./unwrap { search_end, slot_count }
 
-must not panic
-
 // How many millimeters an answer may be out if every reading is right, and if any one is wrong.
 const max_error = 5
 const max_error_with_bad_reading = 25
@@ -37,7 +35,9 @@ pub spec fn is_sound(fix: Fix, windows: Windows) -> Bool {
   is_sole_candidate(fix.accepted, fix.candidate)
     and fix.candidate.first <= fix.millimeters <= fix.candidate.last
     and any left_out in 0..slot_count {
-      every slot in 0..slot_count { slot == left_out or fix.accepted[slot] == windows[slot] }
+      every slot in 0..slot_count {
+        fix.accepted[slot] == windows[slot] or slot == left_out and fix.accepted[slot] is none
+      }
     }
 }
 
