@@ -172,3 +172,10 @@ test "no gap between a faint wall and a leaf gives a distance between them" {
 
   expect blends == []
 }
+
+test "two fine tones that differ by less than the others can tell leave it ambiguous" {
+  var rig = Rig([wall(95_000, reflectance: 0.25)])
+  rig.simulator.slips[:mhz_678] = 3_000  // This is 10 mm.
+  expect rig.measure() fails :ambiguous
+  expect rig.last_shots == 16
+}

@@ -67,3 +67,21 @@ test "two bad readings are a contradiction" {
   for bad in [Tone.mhz_10, :mhz_678] { windows[Int(bad)] = window_at(bad, 42_000 + bad.period / 3) }
   expect judge(windows) == :contradictory
 }
+
+test "several candidates leave the distance in doubt" {
+  windows = read_at([:mhz_1, :mhz_678], 42_000)
+  expect candidates(windows) is :several
+  expect judge(windows) is :doubtful(_)
+}
+
+test "four readings don't outvote a fifth" {
+  var windows = read_at(main_tones, 42_000)
+  windows[Int(Tone.mhz_4)] = window_at(:mhz_4, 50_000)
+  expect judge(windows) == :doubtful(Int(Tone.mhz_4))
+}
+
+test "five don't either, if they would then be too coarse" {
+  var windows = read_at([:mhz_1, :mhz_4, :mhz_10, :mhz_27, :mhz_84], 42_000)
+  windows[Int(Tone.mhz_246)] = window_at(:mhz_246, 42_300)
+  expect judge(windows) == :doubtful(Int(Tone.mhz_246))
+}
