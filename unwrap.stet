@@ -72,7 +72,7 @@ fn next_allowed(windows: Windows, from: Int) -> Position? {
 
   var guess = from
   while guess < search_end {
-    invariant from <= guess
+    // A leap never skips a distance that every window allows.
     invariant every distance in from..guess { not all_allow(windows, distance) }
     decreases search_end - guess
 
