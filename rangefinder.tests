@@ -99,7 +99,18 @@ test "the laser is off after a panic in the provider" with Instrument = Panicky 
 test "a frequency that slips is outvoted by added ones" (distance: Inside, slip: u16, seed: u16) {
   var rig = Rig([wall(distance, reflectance: 1.5)], seed)
   rig.simulator.slips[each(Tone.all)] = slip
-  expect is_near(rig.measure(), distance, 25)
+  found = rig.measure() catch :too_far {
+    if distance + 25 <= max_range { panic("it's too far inside the range for a slip to hide it") }
+    return
+  }
+
+  expect is_near(found, distance, 25)
+}
+
+test "a slip too small to notice can move a wall out of range" {
+  var rig = Rig([wall(99_992, reflectance: 1.5)], 3_000)
+  rig.simulator.slips[:mhz_678] = 2_728  // This is 9 mm.
+  expect rig.measure() fails :too_far
 }
 
 test "a slip takes two more tones to outvote" {
