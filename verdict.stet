@@ -87,6 +87,12 @@ fn set_one_aside(windows: Windows) -> Verdict {
 
 // Settles on the middle of the only candidate, if it's narrow and rests on no single reading.
 fn confirm(windows: Windows, candidate: Stretch) -> Verdict {
+  proved require is_sole_candidate(windows, candidate)
+  claim result is not :contradictory
+  claim if result is :settled(fix) {
+    fix.accepted == windows and is_sound(fix, windows) and is_near_truth(fix.millimeters, windows)
+  }
+
   millimeters = (candidate.first + candidate.last) / 2
   if not is_within(candidate, max_error, millimeters) { return :doubtful(slot_count - 1) }
 
