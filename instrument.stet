@@ -25,8 +25,12 @@ pub const turn = 65_536
 // The strength at which the detector saturates.
 pub const full_scale = 4_095
 
-// The most that noise may move an echo in any direction, in the units of its strength.
+// The most that noise and rounding may move an echo in any direction, in the units of its strength.
 pub const max_noise = 10
+
+// The most steps that drift and stray light may put between the lags of two samples at one tone, if
+// they're taken within 30 s and 0.5 °C of each other. That's 0.4 mm at the finest tone.
+pub const max_drift = turn / 400
 
 // Each step halves the light that reaches the detector.
 pub const max_attenuation = 15

@@ -30,7 +30,15 @@ test "a reference lasts for 30 seconds and half a degree, in either direction" {
 
 type Strength = u16 where 100 <= it < 4_095
 
-test "the worst noise leaves the true distance in the window" (
+// The proof of `window` has no arcsine, so it takes this limit as given.
+test "noise turns a usable sample by at most 104,500 steps over its strength" {
+  for strength in 100..4_095 {
+    steps = (10.0 / F64(strength)).asin() / tau * 65_536.0
+    expect steps * F64(strength) <= 104_500.0
+  }
+}
+
+test "the worst noise and drift leave the true distance in the window" (
   tone: Tone,
   distance: unwrap.Position,
   delay: u16,
@@ -39,7 +47,8 @@ test "the worst noise leaves the true distance in the window" (
 ) {
   sign = each(1.0, -1.0)
   noise = (10.0 / F64(strength)).asin() + (10.0 / F64(internal)).asin()
-  turns = F64(distance) / F64(tone.period) + sign * noise / tau
+  drift = each(0.0, 163.0 / 65_536.0)
+  turns = F64(distance) / F64(tone.period) + sign * (noise / tau + drift)
   lag = u16.wrap((turns * 65_536.0).round().to_int() else panic("it's finite"))
 
   found = window(tone, sample(lag +% delay, strength), sample(delay, internal))

@@ -1,4 +1,5 @@
 import ./helpers { is_near }
+import ./instrument { max_drift }
 
 fn shoot(edit simulator: Simulator, tone: Tone, beam: Beam) -> Sample {
   with Instrument = edit simulator {
@@ -39,4 +40,17 @@ test "the internal path drifts with temperature and with time" {
   later = shoot(edit simulator, :mhz_920, :internal)
   expect is_near(warm.lag -% cold.lag, turn * 8 / 163, 60)
   expect is_near(later.lag -% warm.lag, turn * 3 / 163, 60)
+}
+
+test "it drifts no more than the driver allows while a reference is fresh" {
+  // The wander is steepest on the hour, and a strong path keeps the noise small.
+  var simulator = Simulator([])
+  simulator.internal_strength = 4_000
+  tone = each(Tone.all)
+  first = shoot(edit simulator, tone, :internal)
+  simulator.wait(29_980ms)
+  simulator.millidegrees += 498
+  later = shoot(edit simulator, tone, :internal)
+  expect later.time - first.time == 30_000 and later.millidegrees - first.millidegrees == 500
+  expect is_near(i16.wrap(later.lag -% first.lag), 0, max_drift)
 }
