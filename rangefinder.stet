@@ -4,6 +4,8 @@
 
 pub module
 
+part proofs/rangefinder
+
 import ./attenuator { Attenuator }
 import ./brightness { Brightness }
 import ./instrument { Instrument, Sample, Tone }
@@ -49,6 +51,9 @@ pub fn Rangefinder.measure(edit self, range: Range = Range {}) -> Millimeters fa
   claim if succeeds {
     any verdict.judge(windows) returned :settled(_) { verdict.is_near_truth(result, windows) }
   }
+
+  // The same holds from the samples on, for a surface that isn't at a whole millimeter.
+  claim if succeeds { is_accurate(result) }
 
   // **No two echoes** behind a distance differ in brightness by more than the noise allows.
   claim if succeeds {
@@ -114,6 +119,23 @@ spec fn are_the_readings(windows: Windows) -> Bool {
     }
 }
 
+// Any samples behind this tone's reading are within the instrument's noise and drift of the truth.
+spec fn is_read_right(tone: Tone, micrometers: Int) -> Bool {
+  every reference.window(read, echo, internal) returned _ {
+    read != tone or reference.is_right(tone, echo, internal, micrometers)
+  }
+}
+
+spec fn is_accurate(answer: Int) -> Bool {
+  every truth in 0..=119_999_000 {
+    every bad: Tone {
+      if every tone: Tone { tone == bad or is_read_right(tone, truth) } {
+        (answer * 1_000 - truth).abs() <= if is_read_right(bad, truth) { 5_000 } else { 25_000 }
+      }
+    }
+  }
+}
+
 spec fn fits_every_echo(seen: Brightness) -> Bool {
   seen.least <= seen.most
     and every brightness.of(_, _) returned one { one.least <= seen.least and seen.most <= one.most }
@@ -123,9 +145,12 @@ spec fn fits_every_echo(seen: Brightness) -> Bool {
 unique type Laser {} cleanup Instrument.laser_off()
 
 fn Rangefinder.find_distance(edit self) -> Position fails Refusal {
+  claim if succeeds { is_accurate(result) }
+
   var windows: Windows = [none; slot_count], seen = brightness.unknown
   for slot, tone in Tone.all {
     invariant are_the_readings(windows) and fits_every_echo(seen)
+    invariant hold_the_truth(windows)
     invariant every later in slot..slot_count { windows[later] is none }
 
     if tone.is_main { windows[slot] = @read(tone, edit seen) }
@@ -133,10 +158,14 @@ fn Rangefinder.find_distance(edit self) -> Position fails Refusal {
 
   loop {
     invariant are_the_readings(windows) and fits_every_echo(seen)
+    invariant hold_the_truth(windows)
     decreases windows.count(window => window is none)
 
     match verdict.judge(windows) {
-      :settled(fix) => return fix.millimeters
+      :settled(fix) => {
+        proof is_accurate_if_near_truth(fix.millimeters, windows)
+        return fix.millimeters
+      }
       :contradictory => fail :disagreement
       :doubtful(slot) => {
         tone = nearest_unread(windows, slot) else fail :ambiguous

@@ -1,0 +1,35 @@
+part of rangefinder
+
+spec fn holds(windows: Windows, tone: Tone, micrometers: Int) -> Bool {
+  if windows[Int(tone)] is some(window) {
+    unwrap.allows(window, micrometers / 1_000)
+      and unwrap.allows(window, micrometers.ceil_div(1_000))
+  }
+}
+
+spec fn hold_the_truth(windows: Windows) -> Bool {
+  every truth in 0..=119_999_000 {
+    every tone: Tone {
+      if is_read_right(tone, truth) { holds(windows, tone, truth) }
+    }
+  }
+}
+
+// An answer that's near the millimeters on both sides of a surface is near the surface.
+proof fn is_accurate_if_near_truth(answer: Int, windows: Windows) {
+  require verdict.is_near_truth(answer, windows)
+  claim every truth in 0..=119_999_000 {
+    every bad: Tone {
+      if every tone: Tone { tone == bad or holds(windows, tone, truth) } {
+        (answer * 1_000 - truth).abs() <= if holds(windows, bad, truth) { 5_000 } else { 25_000 }
+      }
+    }
+  } by {
+    prove every slot in 0..slot_count { Int(Tone.all[slot]) == slot }
+    prove verdict.all_others_allow(windows, Int(bad), truth / 1_000)
+    prove verdict.all_others_allow(windows, Int(bad), truth.ceil_div(1_000))
+    prove if holds(windows, bad, truth) {
+      unwrap.all_allow(windows, truth / 1_000) and unwrap.all_allow(windows, truth.ceil_div(1_000))
+    }
+  }
+}
