@@ -11,20 +11,40 @@ import ./reference { Usable }
 // The internal path has this brightness.
 const unit = 1_000_000
 
-// How far the attenuator and the detector may be from their nominal gain.
-const gain_error = unit / 100
+// How many percent the attenuator and the detector together may be from their nominal gain.
+const gain_error = 1
 
 // What a surface's brightness could be, given the noise.
 pub data Brightness { least: Int, most: Int }
 
 pub const unknown = Brightness { least: 0, most: Int.max_value() }
 
+// A lone surface of this brightness could give these strengths, with 10 of noise on each and a gain
+// from 99% to 101%. The numbers are written out, so that the code's constants can't change them.
+pub spec fn could_give(truth: Int, echo: Echo, internal: Usable) -> Bool {
+  scale = 100_000_000 << echo.attenuation
+  truth >= 0
+    and (Int(echo.sample.strength) - 10) * scale <= truth * 101 * (Int(internal.strength) + 10)
+    and truth * 99 * (Int(internal.strength) - 10) <= (Int(echo.sample.strength) + 10) * scale
+}
+
 pub fn of(echo: Echo, internal: Usable) -> Brightness {
+  // It holds every brightness that could give these samples, and only its two ends may not.
+  claim every truth: Int {
+    if could_give(truth, echo, internal) {
+      result.least <= truth <= result.most
+    } else {
+      not (result.least < truth < result.most)
+    }
+  }
+
   weakest = max(Int(echo.sample.strength) - max_noise, 0) << echo.attenuation
   strongest = (Int(echo.sample.strength) + max_noise) << echo.attenuation
+  greatest_divisor = (Int(internal.strength) + max_noise) * (100 + gain_error)
+  least_divisor = (Int(internal.strength) - max_noise) * (100 - gain_error)
   Brightness {
-    least: weakest * (unit - gain_error) / (Int(internal.strength) + max_noise),
-    most: (strongest * (unit + gain_error)).ceil_div(Int(internal.strength) - max_noise),
+    least: weakest * unit * 100 / greatest_divisor,
+    most: (strongest * unit * 100).ceil_div(least_divisor),
   }
 }
 

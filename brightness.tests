@@ -18,3 +18,22 @@ test "a faint echo may vary by the noise" {
   expect brightness_of(110, 0, 3_000).overlap(brightness_of(130, 0, 3_000)) is not none
   expect brightness_of(110, 0, 3_000).overlap(brightness_of(0, 0, 3_000)) is none
 }
+
+type Strength = u16 where 100 <= it < 4_095
+
+// This starts from the light that really arrived, and not from the formula in `of`.
+test "the worst noise and gain leave the true brightness at the very end of the range" (
+  strength: Strength,
+  attenuation: Attenuation,
+  internal: Strength,
+) {
+  sign = each(1.0, -1.0)
+  light = (F64(strength) + sign * 10.0) * F64(1 << attenuation)
+  gain = 1.0 - sign * 0.01
+  truth = 1e6 * light / gain / (F64(internal) - sign * 10.0)
+
+  // The end is rounded outward to a whole number, and 0.001 covers the floats' own rounding.
+  found = brightness_of(strength, attenuation, internal)
+  room = if sign > 0.0 { F64(found.most) - truth } else { truth - F64(found.least) }
+  expect -0.001 < room < 1.001
+}
