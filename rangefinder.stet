@@ -153,7 +153,9 @@ fn Rangefinder.find_distance(edit self) -> Position fails Refusal {
     invariant hold_the_truth(windows)
     invariant every later in slot..slot_count { windows[later] is none }
 
-    if tone.is_main { windows[slot] = @read(tone, edit seen) }
+    if not tone.is_main { continue }
+    if verdict.is_contradictory(windows) { fail :disagreement }
+    windows[slot] = @read(tone, edit seen)
   }
 
   loop {

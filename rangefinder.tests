@@ -126,6 +126,13 @@ test "two slips are refused" {
   expect rig.measure() fails :disagreement
 }
 
+test "the last main tone isn't read if no two of the first three agree" {
+  var rig = Rig([wall(42_000)])
+  rig.simulator.slips = Map.of_pairs([(Tone.mhz_10, u16(21_000)), (Tone.mhz_84, u16(33_000))])
+  expect rig.measure() fails :disagreement
+  expect rig.last_shots == 6  // Three tones and their references.
+}
+
 test "frequencies are added when a faint echo and a dim reference leave doubt" {
   var rig = Rig([wall(95_000, reflectance: 0.25)])
   _ = rig.measure()

@@ -62,6 +62,12 @@ pub fn candidates(windows: Windows) -> Candidates {
   if next_allowed(windows, last + 1) is none { :one(Stretch { first, last }) } else { :several }
 }
 
+pub fn has_candidate(windows: Windows) -> Bool {
+  claim result == any distance in 0..search_end { all_allow(windows, distance) }
+
+  next_allowed(windows, 0) is not none
+}
+
 // Returns the nearest distance, from `from` on, that every window allows. A window that doesn't
 // allow the current guess moves it to where that window next opens, so the coarse ones cover most
 // of the ground in a few leaps, and the fine ones only look inside what's left.

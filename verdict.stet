@@ -4,7 +4,7 @@
 // the candidate also has to stand with each frequency left out in turn.
 
 import ./unwrap { Position, Stretch, Windows, all_allow, candidates, is_sole_candidate }
-import ./unwrap { search_end, slot_count }
+import ./unwrap { has_candidate, search_end, slot_count }
 
 // How many millimeters an answer may be out if every reading is right, and if any one is wrong.
 const max_error = 5
@@ -27,6 +27,13 @@ pub type Verdict = settled(Fix) | doubtful(Slot) | contradictory
 pub spec fn all_others_allow(windows: Windows, bad: Int, distance: Int) -> Bool {
   every slot in 0..slot_count {
     if slot != bad and windows[slot] is some(window) { unwrap.allows(window, distance) }
+  }
+}
+
+// No distance agrees with all the windows but one.
+pub spec fn are_two_wrong(windows: Windows) -> Bool {
+  every bad in 0..slot_count {
+    every distance in 0..search_end { not all_others_allow(windows, bad, distance) }
   }
 }
 
@@ -53,17 +60,25 @@ pub spec fn is_near_truth(answer: Int, windows: Windows) -> Bool {
 pub fn judge(windows: Windows) -> Verdict {
   claim if result is :settled(fix) { is_sound(fix, windows) }
   claim if result is :settled(fix) { is_near_truth(fix.millimeters, windows) }
-  claim if result is :contradictory {
-    every bad in 0..slot_count {
-      every distance in 0..search_end { not all_others_allow(windows, bad, distance) }
-    }
-  }
+  claim (result is :contradictory) == are_two_wrong(windows)
 
   match candidates(windows) {
     :one(candidate) => confirm(windows, candidate)
     :several => :doubtful(0)
     :zero => set_one_aside(windows)
   }
+}
+
+// Says whether the verdict would be `contradictory`, for much less work than finding it.
+pub fn is_contradictory(windows: Windows) -> Bool {
+  claim result == are_two_wrong(windows)
+
+  if has_candidate(windows) { return false }
+  for slot in 0..slot_count {
+    if windows[slot] is not none and has_candidate(without(windows, slot)) { return false }
+  }
+
+  true
 }
 
 // Looks for the one reading that keeps the others from agreeing, and judges them without it.
