@@ -5,7 +5,7 @@ import ./instrument { full_scale, max_attenuation, max_noise }
 import ./refusal { Refusal }
 
 // An echo this strong isn't worth another shot.
-const good_strength = 512
+pub const good_strength = 512
 
 // The strongest echo to aim for. It leaves room for a tone that the detector is more sensitive to.
 const best_strength = 2_800

@@ -19,6 +19,16 @@ pub data Brightness { least: Int, most: Int }
 
 pub const unknown = Brightness { least: 0, most: Int.max_value() }
 
+// What the echoes of one measurement have shown so far.
+pub data Seen {
+  // The brightness that fits them all.
+  possible: Brightness = unknown,
+  // If this is none, then the noise was unusually strong, or there's a leaf that hardly shows.
+  likely: Brightness? = unknown,
+  // In a weak echo, noise can hide a leaf that's bright enough to spoil a reading.
+  has_weak_echo: Bool = false,
+}
+
 // A lone surface of this brightness could give these strengths, with 10 of noise on each and a gain
 // from 99% to 101%. The numbers are written out, so that the code's constants can't change them.
 pub spec fn could_give(truth: Int, echo: Echo, internal: Usable) -> Bool {
@@ -38,10 +48,21 @@ pub fn of(echo: Echo, internal: Usable) -> Brightness {
     }
   }
 
-  weakest = max(Int(echo.sample.strength) - max_noise, 0) << echo.attenuation
-  strongest = (Int(echo.sample.strength) + max_noise) << echo.attenuation
-  greatest_divisor = (Int(internal.strength) + max_noise) * (100 + gain_error)
-  least_divisor = (Int(internal.strength) - max_noise) * (100 - gain_error)
+  allowing(max_noise, echo, internal)
+}
+
+// The brightness if the noise is at most half of its limit, as it nearly always is.
+pub fn likely(echo: Echo, internal: Usable) -> Brightness {
+  allowing(max_noise / 2, echo, internal)
+}
+
+fn allowing(noise: Int, echo: Echo, internal: Usable) -> Brightness {
+  require 0 <= noise <= max_noise
+
+  weakest = max(Int(echo.sample.strength) - noise, 0) << echo.attenuation
+  strongest = (Int(echo.sample.strength) + noise) << echo.attenuation
+  greatest_divisor = (Int(internal.strength) + noise) * (100 + gain_error)
+  least_divisor = (Int(internal.strength) - noise) * (100 - gain_error)
   Brightness {
     least: weakest * unit * 100 / greatest_divisor,
     most: (strongest * unit * 100).ceil_div(least_divisor),

@@ -37,6 +37,12 @@ pub fn leaf(millimeters: Int, other: Surface, ratio: F64) -> Surface {
   Surface { millimeters: distance, reflectance: other.reflectance * ratio * falloff }
 }
 
+// A surface whose unattenuated echo has about this strength.
+pub fn glowing(millimeters: Int, strength: F64) -> Surface {
+  distance = F64(millimeters)
+  Surface { millimeters: distance, reflectance: strength * (distance * distance + 9e4) / 6e12 }
+}
+
 pub fn is_near(value: Int, expected: Int, margin: Int) -> Bool {
   (value - expected).abs() <= margin
 }

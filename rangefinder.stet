@@ -6,12 +6,12 @@ pub module
 
 part proofs/rangefinder
 
-import ./attenuator { Attenuator }
-import ./brightness { Brightness }
+import ./attenuator { Attenuator, good_strength }
+import ./brightness { Brightness, Seen }
 import ./instrument { Instrument, Sample, Tone }
 import ./reference
 import ./refusal
-import ./unwrap { Position, Window, Windows, slot_count }
+import ./unwrap { Position, Window, Windows, has_candidate, slot_count }
 import ./verdict
 
 // This covers the whole driver, which has no explicit panics. `must not panic` would ask the same
@@ -147,21 +147,17 @@ unique type Laser {} cleanup Instrument.laser_off()
 fn Rangefinder.find_distance(edit self) -> Position fails Refusal {
   claim if succeeds { is_accurate(result) }
 
-  var windows: Windows = [none; slot_count], seen = brightness.unknown
-  for slot, tone in Tone.all {
-    invariant are_the_readings(windows) and fits_every_echo(seen)
-    invariant hold_the_truth(windows)
-    invariant every later in slot..slot_count { windows[later] is none }
-
-    if not tone.is_main { continue }
-    if verdict.is_contradictory(windows) { fail :disagreement }
-    windows[slot] = @read(tone, edit seen)
-  }
-
+  var windows: Windows = [none; slot_count], seen = Seen {}
   loop {
-    invariant are_the_readings(windows) and fits_every_echo(seen)
+    invariant are_the_readings(windows) and fits_every_echo(seen.possible)
     invariant hold_the_truth(windows)
     decreases windows.count(window => window is none)
+
+    if required_tone(windows, seen) is some(tone) {
+      if verdict.is_contradictory(windows) { fail :disagreement }
+      windows[Int(tone)] = @read(tone, edit seen)
+      continue
+    }
 
     match verdict.judge(windows) {
       :settled(fix) => {
@@ -175,6 +171,19 @@ fn Rangefinder.find_distance(edit self) -> Position fails Refusal {
       }
     }
   }
+}
+
+// Returns a tone that has to be read before any distance is believed. That's each main tone, and
+// then all the others if there's a hint of a leaf, since any of them may show it.
+fn required_tone(windows: Windows, seen: Seen) -> Tone? {
+  claim if result is some(tone) { windows[Int(tone)] is none }
+
+  for slot, tone in Tone.all {
+    if tone.is_main and windows[slot] is none { return tone }
+  }
+
+  may_be_leaf = seen.likely is none or seen.has_weak_echo and not has_candidate(windows)
+  if may_be_leaf { nearest_unread(windows, slot_count - 1) } else { none }
 }
 
 // Returns the unread tone that can best stand in for the one in the slot. A tie goes to the finer.
@@ -191,15 +200,17 @@ fn nearest_unread(windows: Windows, slot: verdict.Slot) -> Tone? {
 }
 
 // Reads one tone, and narrows `seen` to the brightness that fits its echo too.
-fn Rangefinder.read(edit self, tone: Tone, edit seen: Brightness) -> Window fails Refusal {
+fn Rangefinder.read(edit self, tone: Tone, edit seen: Seen) -> Window fails Refusal {
   // The echo comes first, so that no shot is spent on a reference if there's nothing to correct.
   echo = @attenuator.catch_echo(tone)
   is_faint = not reference.is_usable(echo.sample)
-  if is_faint and seen == brightness.unknown { fail :too_faint }
+  if is_faint and seen.possible == brightness.unknown { fail :too_faint }
 
   // A later echo may be faint because a leaf's cancels it, so that's looked for first.
   internal = @fresh_reference(tone, echo.sample)
-  seen = seen.overlap(brightness.of(echo, internal)) else fail :leaf_in_beam
+  seen.possible = seen.possible.overlap(brightness.of(echo, internal)) else fail :leaf_in_beam
+  seen.likely = seen.likely?.overlap(brightness.likely(echo, internal))
+  if echo.sample.strength < good_strength { seen.has_weak_echo = true }
   if is_faint { fail :too_faint }
   reference.window(tone, echo.sample, internal)
 }

@@ -182,7 +182,7 @@ test "no gap between a faint wall and a leaf gives a distance between them" {
   var rig = Rig([]), blends = List<Int>()
   target = wall(99_000, reflectance: 0.3)
   ratio = each(0.25, 0.5, 0.75, 1.0)
-  for gap in 60..99_000 {
+  for gap in 0..99_000 {
     rig.simulator.scene = [target, leaf(99_000 - gap, target, ratio)]
     found = rig.measure() catch _ { continue }
     if not is_near(found, 99_000, 25) and not is_near(found, 99_000 - gap, 25) { blends.push(gap) }

@@ -1,4 +1,4 @@
-import ./helpers { is_near }
+import ./helpers { glowing, is_near }
 import ./instrument { max_drift }
 
 fn shoot(edit simulator: Simulator, tone: Tone, beam: Beam) -> Sample {
@@ -53,4 +53,13 @@ test "it drifts no more than the driver allows while a reference is fresh" {
   later = shoot(edit simulator, tone, :internal)
   expect later.time - first.time == 30_000 and later.millidegrees - first.millidegrees == 500
   expect is_near(i16.wrap(later.lag -% first.lag), 0, max_drift)
+}
+
+// So no driver could refuse the pair and still measure the wall.
+test "two faint surfaces 20 mm apart differ from a wall between them by less than the noise" {
+  pair = Simulator([glowing(80_000, 75.0), glowing(79_980, 75.0)])
+  tone = each(Tone.all)
+  blend = pair.received(tone, :outside(0))
+  lone = Simulator([glowing(79_990, 150.0)]).received(tone, :outside(0))
+  expect (blend.x - lone.x).hypot(blend.y - lone.y) < 10.0
 }

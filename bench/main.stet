@@ -7,7 +7,7 @@ import ../simulator { Simulator, Surface }
 
 const scene_count = 1_000_000
 
-type Kind = clear | one_slip | two_slips | leaf | close_leaf | beyond_range
+type Kind = clear | one_slip | two_slips | leaf | close_leaf | two_leaves | beyond_range
 
 // A surface whose unattenuated echo has about this strength.
 fn surface(millimeters: Int, strength: F64) -> Surface {
@@ -31,8 +31,8 @@ fn set_scene(edit device: Simulator, kind: Kind, edit rng: random.Rng) {
 
   match kind {
     :clear | :beyond_range => {}
-    :leaf | :close_leaf => {
-      gap = rng.between(0, if kind == :leaf { wall } else { 500 })
+    :leaf | :close_leaf | :two_leaves => for _ in 0..if kind == :two_leaves { 2 } else { 1 } {
+      gap = rng.between(0, if kind == :close_leaf { 500 } else { wall })
       device.scene.push(surface(wall - gap, strength * 0.01 * 10_000.0.pow(rng.float())))
     }
     :one_slip | :two_slips => {

@@ -1,0 +1,90 @@
+// Looks for a distance that's a blend of the surfaces in the beam. It's hardest to notice a leaf
+// when the echo is faint, so most of these scenes are.
+import random
+import ../helpers { Rig, glowing, is_near }
+import ../instrument { Tone }
+import ../simulator { Surface }
+
+// Measures the scene, and says whether that gave a distance over 25 mm from every surface.
+fn gives_blend(edit rig: Rig, scene: [Surface]) -> Bool {
+  rig.simulator.scene = copy scene
+  found = rig.measure() catch _ { return false }
+  scene.all(surface => (surface.millimeters - F64(found)).abs() > 25.0)
+}
+
+test "equal surfaces 30 mm apart are noticed" {
+  share = each(0.5, 1.0)
+  scene = [Surface { millimeters: 80_000.0, share }, Surface { millimeters: 79_970.0, share }]
+  var rig = Rig(scene, seed: each(0..20))
+  expect rig.measure() fails :leaf_in_beam
+}
+
+// Random searches found these, which once gave distances from 31 mm to 7 m from any real surface.
+test "a leaf that hardly shows in a weak echo doesn't give a blend" {
+  scene: List<Surface> = match each(0..4) {
+    0 => [glowing(16_584, 134.0), glowing(3_987, 14.0)]
+    1 => [glowing(2_248, 136.0), glowing(299, 61.0)]
+    2 => [glowing(73_697, 124.0), glowing(71_734, 44.0), glowing(8_941, 13.0)]
+    else => [glowing(61_655, 113.0), glowing(33_622, 130.0), glowing(54_737, 33.0)]
+  }
+
+  var rig = Rig([]), blends = 0
+  for _ in 0..5_000 {
+    if gives_blend(edit rig, scene) { blends += 1 }
+  }
+
+  expect blends == 0
+}
+
+test "two leaves close to the wall don't blend with it" {
+  var rig = Rig([]), blends = List<(Int, Int)>()
+  strength = each(50.0, 100.0, 2_000.0)
+  ratio = each(0.3, 1.0)
+  for near in 0..=150 by 2 {
+    for far in 0..=near by 2 {
+      leaves = [glowing(80_000 - near, strength * ratio), glowing(80_000 - far, strength * ratio)]
+      if gives_blend(edit rig, leaves + [glowing(80_000, strength)]) { blends.push((near, far)) }
+    }
+  }
+
+  expect blends == []
+}
+
+// The seed is fixed, since README.md admits a blend in a few scenes out of a hundred million.
+test "two or three leaves anywhere in the beam don't blend with the wall" {
+  var rig = Rig([]), rng = random.new(1)
+  leaves = each(2, 3)
+  for _ in 0..50_000 {
+    wall = rng.between(500, 99_990)
+    strength = 100.0 * 4.0.pow(rng.float())
+    var scene: List<Surface> = [glowing(wall, strength)]
+    for _ in 0..leaves {
+      scene.push(glowing(rng.below(wall), strength * 0.03 * 100.0.pow(rng.float())))
+    }
+
+    expect not gives_blend(edit rig, scene)
+  }
+}
+
+test "a leaf that's too faint to be sure of has every tone read" {
+  var rig = Rig([glowing(42_000, 200.0), glowing(42_000 - 7_350, 8.0)])
+  expect is_near(rig.measure(), 42_000, 2) and rig.last_shots == 16
+}
+
+test "a weak echo has every tone read before one is outvoted" {
+  (strength, shots) = each((600.0, 16), (700.0, 12))
+  var rig = Rig([glowing(42_000, strength)])
+  rig.simulator.slips[Tone.mhz_1] = 20_000
+  expect is_near(rig.measure(), 42_000, 1) and rig.last_shots == shots
+}
+
+// This is the open question about rule 3 in NOTES.md. The scene looks like a lone faint wall at
+// 48,854 mm at the four main tones, so only a fifth shot for every faint wall could tell them
+// apart.
+test "a blend that mimics a lone wall never gets past a fifth tone" {
+  scene = [glowing(64_777, 204.0), glowing(33_149, 148.0), glowing(28_856, 62.0)]
+  for seed in 0..500 {
+    var rig = Rig([], seed)
+    expect not gives_blend(edit rig, scene) or rig.last_shots == 8  // With four references.
+  }
+}
