@@ -25,10 +25,17 @@ pub fn Attenuator.catch_echo(edit self, tone: Tone) -> Echo fails Refusal {
       and Instrument.shoot(tone, :outside(result.attenuation)) returned :sample(result.sample)
   }
 
+  claim if succeeds { result.sample.strength >= 512 or result.attenuation == 0 }
+
   // A setting that has saturated is never tried again, so a flickering echo can't keep this going.
   var least: Attenuation = 0
   loop {
     invariant least <= @setting
+    invariant least == 0
+      or any Instrument.shoot(shot, beam) returned :sample(sample) {
+        shot == tone and beam is :outside(lower) and lower == least - 1 and sample.strength >= 4_095
+      }
+
     decreases (max_attenuation - least, @setting)
 
     attenuation = @setting

@@ -4,7 +4,7 @@
 
 pub module
 
-part proofs/rangefinder
+part promises, proofs/rangefinder
 
 import ./attenuator { Attenuator, good_strength }
 import ./brightness { Brightness, Seen }
@@ -66,6 +66,20 @@ pub fn Rangefinder.measure(edit self, range: Range = Range {}) -> Millimeters fa
     last brightness.of(echo, internal) returned _ and echo.sample == sample
   }
 
+  // **A refusal** gives a true reason, and only the range can refuse a settled distance.
+  claim if fails reason { is_true_reason(reason) }
+  claim every verdict.judge(_) returned found {
+    if found is :settled(fix) {
+      if fix.millimeters < range.nearest {
+        fails :too_near
+      } else if fix.millimeters > range.farthest {
+        fails :too_far
+      } else {
+        succeeds
+      }
+    }
+  }
+
   // **No shot** is taken once the distance is settled.
   claim before Instrument.shoot(_, _) { not verdict.judge returned :settled(_) }
 
@@ -111,46 +125,17 @@ pub fn Rangefinder.measure(edit self, range: Range = Range {}) -> Millimeters fa
   distance
 }
 
-// The slots hold every reading that this measurement has taken, and nothing else.
-spec fn are_the_readings(windows: Windows) -> Bool {
-  (every reference.window(tone, _, _) returned window { windows[Int(tone)] == window })
-    and every tone: Tone {
-      windows[Int(tone)] is none or reference.window(tone) returned _
-    }
-}
-
-// Any samples behind this tone's reading are within the instrument's noise and drift of the truth.
-spec fn is_read_right(tone: Tone, micrometers: Int) -> Bool {
-  every reference.window(read, echo, internal) returned _ {
-    read != tone or reference.is_right(tone, echo, internal, micrometers)
-  }
-}
-
-spec fn is_accurate(answer: Int) -> Bool {
-  every truth in 0..=119_999_000 {
-    every bad: Tone {
-      if every tone: Tone { tone == bad or is_read_right(tone, truth) } {
-        (answer * 1_000 - truth).abs() <= if is_read_right(bad, truth) { 5_000 } else { 25_000 }
-      }
-    }
-  }
-}
-
-spec fn fits_every_echo(seen: Brightness) -> Bool {
-  seen.least <= seen.most
-    and every brightness.of(_, _) returned one { one.least <= seen.least and seen.most <= one.most }
-}
-
 // Turns the laser off when it's dropped, which also covers a panic in the instrument's provider.
 unique type Laser {} cleanup Instrument.laser_off()
 
 fn Rangefinder.find_distance(edit self) -> Position fails Refusal {
   claim if succeeds { is_accurate(result) }
+  claim if fails reason { is_true_reason(reason) }
 
   var windows: Windows = [none; slot_count], seen = Seen {}
   loop {
     invariant are_the_readings(windows) and fits_every_echo(seen.possible)
-    invariant hold_the_truth(windows)
+    invariant hold_the_truth(windows) and ends_were_seen(seen.possible)
     decreases windows.count(window => window is none)
 
     if required_tone(windows, seen) is some(tone) {
@@ -189,6 +174,9 @@ fn required_tone(windows: Windows, seen: Seen) -> Tone? {
 // Returns the unread tone that can best stand in for the one in the slot. A tie goes to the finer.
 fn nearest_unread(windows: Windows, slot: verdict.Slot) -> Tone? {
   claim if result is some(tone) { windows[Int(tone)] is none }
+  claim if result is none {
+    every tone: Tone { windows[Int(tone)] is not none }
+  }
 
   for apart in 0..slot_count {
     for near in [slot + apart, slot - apart] {
@@ -201,6 +189,9 @@ fn nearest_unread(windows: Windows, slot: verdict.Slot) -> Tone? {
 
 // Reads one tone, and narrows `seen` to the brightness that fits its echo too.
 fn Rangefinder.read(edit self, tone: Tone, edit seen: Seen) -> Window fails Refusal {
+  // Whether a leaf was seen depends on the earlier echoes too, so that's left to the caller.
+  claim if fails reason { reason == :leaf_in_beam or is_true_reason(reason) }
+
   // The echo comes first, so that no shot is spent on a reference if there's nothing to correct.
   echo = @attenuator.catch_echo(tone)
   is_faint = not reference.is_usable(echo.sample)

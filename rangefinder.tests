@@ -1,6 +1,6 @@
 import sim
 import tasks
-import ./helpers { Rig, is_near, leaf, wall }
+import ./helpers { Rig, glowing, is_near, leaf, wall }
 
 // At the very last millimeter, noise decides whether the wall is in range.
 type Inside = Int where 0 <= it < 100_000
@@ -61,6 +61,28 @@ test "a surface outside the range is refused" {
   expect rig.measure(Range { farthest: 41_998 }) fails :too_far
   rig.simulator.scene = [wall(each(100_002, 119_000), reflectance: 10.0)]
   expect rig.measure() fails :too_far
+}
+
+test "a range includes both of its ends, and nothing past them" {
+  var rig = Rig([wall(42_000, reflectance: 1.0)])
+  expect rig.measure(Range { nearest: 42_000, farthest: 42_000 }) == 42_000
+  expect rig.measure(Range { nearest: 42_001 }) fails :too_near
+  expect rig.measure(Range { farthest: 41_999 }) fails :too_far
+}
+
+test "the default range is from 0 to 100 m" {
+  var rig = Rig([glowing(0, 3_000.0)])
+  expect rig.measure() == 0
+  rig.simulator.scene = [glowing(100_000, 3_000.0)]
+  expect rig.measure() == 100_000
+  rig.simulator.scene = [glowing(100_001, 3_000.0)]
+  expect rig.measure() fails :too_far
+}
+
+test "an echo that's only too faint at the finest main tone is refused as faint" {
+  var rig = Rig([glowing(42_000, 115.0)])
+  expect rig.measure() fails :too_faint
+  expect rig.last_shots == 8
 }
 
 test "a fault at any shot is reported, and the next measurement works" {

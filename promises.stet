@@ -1,0 +1,89 @@
+// The terms that the claims on `measure` use. Each is about the calls made so far in one
+// measurement.
+
+part of rangefinder
+
+// The slots hold every reading that this measurement has taken, and nothing else.
+spec fn are_the_readings(windows: Windows) -> Bool {
+  (every reference.window(tone, _, _) returned window { windows[Int(tone)] == window })
+    and every tone: Tone {
+      windows[Int(tone)] is none or reference.window(tone) returned _
+    }
+}
+
+// Any samples behind this tone's reading are within the instrument's noise and drift of the truth.
+spec fn is_read_right(tone: Tone, micrometers: Int) -> Bool {
+  every reference.window(read, echo, internal) returned _ {
+    read != tone or reference.is_right(tone, echo, internal, micrometers)
+  }
+}
+
+spec fn is_accurate(answer: Int) -> Bool {
+  every truth in 0..=119_999_000 {
+    every bad: Tone {
+      if every tone: Tone { tone == bad or is_read_right(tone, truth) } {
+        (answer * 1_000 - truth).abs() <= if is_read_right(bad, truth) { 5_000 } else { 25_000 }
+      }
+    }
+  }
+}
+
+spec fn fits_every_echo(seen: Brightness) -> Bool {
+  seen.least <= seen.most
+    and every brightness.of(_, _) returned one { one.least <= seen.least and seen.most <= one.most }
+}
+
+spec fn is_true_reason(reason: Refusal) -> Bool {
+  match reason {
+    :leaf_in_beam => has_flickered() or any brightness.of(_, _) returned one {
+      any brightness.of(_, _) returned other { one.most < other.least }
+    }
+    :too_faint => any Instrument.shoot(_, beam) returned :sample(echo) {
+      beam == :outside(0) and echo.strength < 100
+    }
+    :too_bright => last Instrument.shoot(_, beam) returned :sample(echo)
+      and beam == :outside(15)
+      and echo.strength >= 4_095
+    :too_near | :too_far => last verdict.judge(_) returned :settled(_)
+    :disagreement => not could_be_settled()
+    :ambiguous => every tone: Tone { reference.window(tone) returned _ }
+    :bad_reference => last Instrument.shoot(_, beam) returned :sample(internal)
+      and beam == :internal
+      and not (100 <= internal.strength < 4_095)
+    :drifting => last Instrument.shoot(tone, beam) returned :sample(internal)
+      and beam == :internal
+      and last Attenuator.catch_echo(_, echo_tone) returned echo
+      and echo_tone == tone
+      and are_far_apart(echo.sample, internal)
+    :instrument_fault => Instrument.laser_on returned :fault or Instrument.shoot returned :fault
+  }
+}
+
+spec fn are_far_apart(echo: Sample, internal: Sample) -> Bool {
+  (echo.time - internal.time).abs() > 30_000
+    or (Int(echo.millidegrees) - internal.millidegrees).abs() > 500
+}
+
+// An echo was weak with only one more step of attenuation than had saturated the detector.
+spec fn has_flickered() -> Bool {
+  last Instrument.shoot(tone, beam) returned :sample(weak)
+    and beam is :outside(setting)
+    and weak.strength < 512
+    and any Instrument.shoot(earlier_tone, earlier) returned :sample(strong) {
+      earlier_tone == tone
+        and earlier is :outside(lower)
+        and lower == setting - 1
+        and strong.strength >= 4_095
+    }
+}
+
+// Some distance agrees with every reading so far, or with all but one.
+spec fn could_be_settled() -> Bool {
+  any distance in 0..120_000 {
+    any bad in 0..slot_count {
+      every reference.window(tone, _, _) returned window {
+        Int(tone) == bad or unwrap.allows(window, distance)
+      }
+    }
+  }
+}
