@@ -19,6 +19,24 @@ pub fn Attenuator.new() -> Attenuator { Attenuator { setting: 0 } }
 // remove.
 pub data Echo { sample: Sample, attenuation: Attenuation }
 
+// The last shot was this tone's echo, and it was saturated, or else weak at a higher setting. The
+// new setting is above any that has saturated.
+pub spec fn is_better_setting(tone: Tone, setting: Int) -> Bool {
+  last Instrument.shoot(last_tone, beam) returned :sample(echo)
+    and last_tone == tone
+    and beam is :outside(last_setting)
+    and (echo.strength >= 4_095 or echo.strength < 512 and setting < last_setting)
+    and saturated_only_below(tone, setting)
+}
+
+spec fn saturated_only_below(tone: Tone, limit: Int) -> Bool {
+  every Instrument.shoot(shot, beam) returned answer {
+    if shot == tone and beam is :outside(setting) and answer is :sample(echo) {
+      echo.strength < 4_095 or setting < limit
+    }
+  }
+}
+
 pub fn Attenuator.catch_echo(edit self, tone: Tone) -> Echo fails Refusal {
   claim if succeeds {
     result.sample.strength < full_scale
@@ -26,6 +44,12 @@ pub fn Attenuator.catch_echo(edit self, tone: Tone) -> Echo fails Refusal {
   }
 
   claim if succeeds { result.sample.strength >= 512 or result.attenuation == 0 }
+
+  claim before Instrument.shoot(shot, beam) {
+    shot == tone
+      and beam is :outside(setting)
+      and (Instrument.shoot never called or is_better_setting(tone, setting))
+  }
 
   // A setting that has saturated is never tried again, so a flickering echo can't keep this going.
   var least: Attenuation = 0
@@ -36,6 +60,8 @@ pub fn Attenuator.catch_echo(edit self, tone: Tone) -> Echo fails Refusal {
         shot == tone and beam is :outside(lower) and lower == least - 1 and sample.strength >= 4_095
       }
 
+    invariant Instrument.shoot never called or is_better_setting(tone, @setting)
+    invariant saturated_only_below(tone, least)
     decreases (max_attenuation - least, @setting)
 
     attenuation = @setting

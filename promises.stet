@@ -35,9 +35,7 @@ spec fn fits_every_echo(seen: Brightness) -> Bool {
 
 spec fn is_true_reason(reason: Refusal) -> Bool {
   match reason {
-    :leaf_in_beam => has_flickered() or any brightness.of(_, _) returned one {
-      any brightness.of(_, _) returned other { one.most < other.least }
-    }
+    :leaf_in_beam => has_flickered() or every truth: Size { not could_give_every_echo(truth) }
     :too_faint => any Instrument.shoot(_, beam) returned :sample(echo) {
       beam == :outside(0) and echo.strength < 100
     }
@@ -57,6 +55,11 @@ spec fn is_true_reason(reason: Refusal) -> Bool {
       and are_far_apart(echo.sample, internal)
     :instrument_fault => Instrument.laser_on returned :fault or Instrument.shoot returned :fault
   }
+}
+
+// A lone surface of this brightness could have given them all.
+spec fn could_give_every_echo(truth: Int) -> Bool {
+  every brightness.of(echo, internal) returned _ { brightness.could_give(truth, echo, internal) }
 }
 
 spec fn are_far_apart(echo: Sample, internal: Sample) -> Bool {
@@ -86,4 +89,20 @@ spec fn could_be_settled() -> Bool {
       }
     }
   }
+}
+
+// Every tone that was shot at has given its reading.
+spec fn is_between_tones() -> Bool {
+  every Instrument.shoot(tone, _) returned _ { reference.window(tone) returned _ }
+}
+
+// The last shot was this tone's echo, and the reference that was kept is no good for it. An echo
+// that's too faint only gets one if an earlier echo could show that a leaf has canceled it.
+spec fn needs_reference(tone: Tone, kept: reference.Usable?) -> Bool {
+  last Instrument.shoot(last_tone, beam) returned :sample(echo)
+    and last_tone == tone
+    and beam is :outside(_)
+    and echo.strength < 4_095
+    and (echo.strength >= 100 or reference.window called)
+    and if kept is some(internal) { are_far_apart(echo, internal) }
 }

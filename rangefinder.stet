@@ -6,7 +6,7 @@ pub module
 
 part promises, proofs/rangefinder
 
-import ./attenuator { Attenuator, good_strength }
+import ./attenuator { Attenuator, good_strength, is_better_setting }
 import ./brightness { Brightness, Seen }
 import ./instrument { Instrument, Sample, Tone }
 import ./reference
@@ -80,8 +80,16 @@ pub fn Rangefinder.measure(edit self, range: Range = Range {}) -> Millimeters fa
     }
   }
 
-  // **No shot** is taken once the distance is settled.
+  // **No shot** is taken once the answer is known, whether that's a distance or a refusal.
   claim before Instrument.shoot(_, _) { not verdict.judge returned :settled(_) }
+  claim before Instrument.shoot(_, _) { could_be_settled() }
+  claim before Instrument.shoot(tone, _) { not reference.window(tone) returned _ }
+  claim before Instrument.shoot(tone, beam) {
+    match beam {
+      :outside(setting) => is_between_tones() or is_better_setting(tone, setting)
+      :internal => needs_reference(tone, old @references[Int(tone)])
+    }
+  }
 
   // **The laser** is on for every shot, and off after every outcome.
   claim before Instrument.shoot(_, _) {
@@ -135,7 +143,9 @@ fn Rangefinder.find_distance(edit self) -> Position fails Refusal {
   var windows: Windows = [none; slot_count], seen = Seen {}
   loop {
     invariant are_the_readings(windows) and fits_every_echo(seen.possible)
-    invariant hold_the_truth(windows) and ends_were_seen(seen.possible)
+    invariant hold_the_truth(windows) and holds_the_brightness(seen.possible)
+    invariant is_between_tones()
+    invariant seen.possible == brightness.unknown or reference.window called
     decreases windows.count(window => window is none)
 
     if required_tone(windows, seen) is some(tone) {
@@ -189,8 +199,15 @@ fn nearest_unread(windows: Windows, slot: verdict.Slot) -> Tone? {
 
 // Reads one tone, and narrows `seen` to the brightness that fits its echo too.
 fn Rangefinder.read(edit self, tone: Tone, edit seen: Seen) -> Window fails Refusal {
-  // Whether a leaf was seen depends on the earlier echoes too, so that's left to the caller.
+  claim every Instrument.shoot(shot, _) returned _ { shot == tone }
+  claim if succeeds { reference.window(tone) returned _ }
+
   claim if fails reason { reason == :leaf_in_beam or is_true_reason(reason) }
+  claim if fails :leaf_in_beam and not has_flickered() {
+    every truth in old seen.possible.least..=old seen.possible.most {
+      not could_give_every_echo(truth)
+    }
+  }
 
   // The echo comes first, so that no shot is spent on a reference if there's nothing to correct.
   echo = @attenuator.catch_echo(tone)

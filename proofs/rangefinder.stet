@@ -34,9 +34,8 @@ proof fn is_accurate_if_near_truth(answer: Int, windows: Windows) {
   }
 }
 
-// So if nothing fits them all, there are two echoes to blame.
-spec fn ends_were_seen(seen: Brightness) -> Bool {
-  seen == brightness.unknown and brightness.of never called
-    or (any brightness.of(_, _) returned one { one.least == seen.least })
-      and any brightness.of(_, _) returned one { one.most == seen.most }
+spec fn holds_the_brightness(seen: Brightness) -> Bool {
+  every truth: Size {
+    if could_give_every_echo(truth) { seen.least <= truth <= seen.most }
+  }
 }
