@@ -43,6 +43,13 @@ pub fn Attenuator.catch_echo(edit self, tone: Tone) -> Echo fails Refusal {
       and Instrument.shoot(tone, :outside(result.attenuation)) returned :sample(result.sample)
   }
 
+  claim if succeeds {
+    last Instrument.shoot(shot, beam) returned :sample(sample)
+      and shot == tone
+      and beam == :outside(result.attenuation)
+      and sample == result.sample
+  }
+
   claim if succeeds { result.sample.strength >= 512 or result.attenuation == 0 }
 
   claim before Instrument.shoot(shot, beam) {

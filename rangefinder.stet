@@ -201,7 +201,6 @@ fn nearest_unread(windows: Windows, slot: verdict.Slot) -> Tone? {
 fn Rangefinder.read(edit self, tone: Tone, edit seen: Seen) -> Window fails Refusal {
   claim every Instrument.shoot(shot, _) returned _ { shot == tone }
   claim if succeeds { reference.window(tone) returned _ }
-
   claim if fails reason { reason == :leaf_in_beam or is_true_reason(reason) }
   claim if fails :leaf_in_beam and not has_flickered() {
     every truth in old seen.possible.least..=old seen.possible.most {
