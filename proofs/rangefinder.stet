@@ -25,12 +25,8 @@ proof fn is_accurate_if_near_truth(answer: Int, windows: Windows) {
       }
     }
   } by {
-    prove every slot in 0..slot_count { Int(Tone.all[slot]) == slot }
     prove verdict.all_others_allow(windows, Int(bad), truth / 1_000)
     prove verdict.all_others_allow(windows, Int(bad), truth.ceil_div(1_000))
-    prove if holds(windows, bad, truth) {
-      unwrap.all_allow(windows, truth / 1_000) and unwrap.all_allow(windows, truth.ceil_div(1_000))
-    }
   }
 }
 

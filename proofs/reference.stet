@@ -34,7 +34,6 @@ proof fn keeps_the_truth(
     }
   } by {
     whole = if signed < 0 { turns - 1 } else { turns }
-    prove is_between(tone, lag - tolerance, lag + tolerance, whole, micrometers) by { cases tone }
     rounding_loses_nothing(window, tone, lag - tolerance, lag + tolerance, whole, micrometers)
   }
 }
@@ -56,9 +55,6 @@ proof fn rounding_loses_nothing(
   claim allows_both(window, micrometers)
 
   first = (least * tone.period).floor_div(65_536)
-  last = (most * tone.period).ceil_div(65_536)
-  prove (first + turns * tone.period) * 1_000 <= micrometers by { cases tone }
-  prove micrometers <= (last + turns * tone.period) * 1_000 by { cases tone }
   repeats(window, first, turns, micrometers / 1_000)
   repeats(window, first, turns, micrometers.ceil_div(1_000))
 }
