@@ -34,6 +34,11 @@ test "a reference that's stale as soon as it's taken isn't used" {
   var rig = Rig([wall(42_000)])
   rig.simulator.millidegrees_per_shot = 501
   expect rig.measure() fails :drifting
+  expect rig.last_shots == 2
+
+  // It's kept, since it's fresh for the next echo if the temperature holds.
+  rig.simulator.millidegrees_per_shot = 0
+  expect is_near(rig.measure(), 42_000, 1) and rig.last_shots == 7
 }
 
 test "a saturated or dark reference is refused, and isn't kept" {

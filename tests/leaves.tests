@@ -17,6 +17,19 @@ test "equal surfaces 30 mm apart are noticed" {
   scene = [Surface { millimeters: 80_000.0, share }, Surface { millimeters: 79_970.0, share }]
   var rig = Rig(scene, seed: each(0..20))
   expect rig.measure() fails :leaf_in_beam
+  expect rig.last_shots <= 10  // The finest tone is added first, since it shows a close leaf best.
+}
+
+// A fainter wall is left out, since its wide windows call for more tones with or without a hint.
+test "noise alone hardly ever passes for a hint of a leaf" {
+  var rig = Rig([glowing(42_000, each(300.0, 3_000.0))]), longer = 0
+  for _ in 0..1_000 {
+    rig.simulator.wait(1m)
+    _ = rig.measure()
+    if rig.last_shots != 8 { longer += 1 }
+  }
+
+  expect longer <= 1
 }
 
 // Random searches found these, which once gave distances from 31 mm to 7 m from any real surface.
