@@ -7,7 +7,16 @@ import ../simulator { Simulator, Surface }
 
 const scene_count = 1_000_000
 
-type Kind = clear | one_slip | two_slips | leaf | close_leaf | two_leaves | beyond_range
+table Kind      | leaves: Int | slips: Int {
+  clear         | 0           | 0
+  one_slip      | 0           | 1
+  two_slips     | 0           | 2
+  leaf          | 1           | 0
+  close_leaf    | 1           | 0
+  two_leaves    | 2           | 0
+  leaf_and_slip | 1           | 1
+  beyond_range  | 0           | 0
+}
 
 // A surface whose unattenuated echo has about this strength.
 fn surface(millimeters: Int, strength: F64) -> Surface {
@@ -29,18 +38,14 @@ fn set_scene(edit device: Simulator, kind: Kind, edit rng: random.Rng) {
   device.millidegrees = 20_000
   device.slips.clear()
 
-  match kind {
-    :clear | :beyond_range => {}
-    :leaf | :close_leaf | :two_leaves => for _ in 0..if kind == :two_leaves { 2 } else { 1 } {
-      gap = rng.between(0, if kind == :close_leaf { 500 } else { wall })
-      device.scene.push(surface(wall - gap, strength * 0.01 * 10_000.0.pow(rng.float())))
-    }
-    :one_slip | :two_slips => {
-      main_tones = Tone.all.filter(tone => tone.is_main)
-      for tone in rng.sample(main_tones, if kind == :one_slip { 1 } else { 2 }) {
-        device.slips[tone] = u16.wrap(rng.next())
-      }
-    }
+  for _ in 0..kind.leaves {
+    gap = rng.between(0, if kind == :close_leaf { 500 } else { wall })
+    device.scene.push(surface(wall - gap, strength * 0.01 * 10_000.0.pow(rng.float())))
+  }
+
+  if kind.slips == 0 { return }
+  for tone in rng.sample(Tone.all.filter(tone => tone.is_main), kind.slips) {
+    device.slips[tone] = u16.wrap(rng.next())
   }
 }
 
