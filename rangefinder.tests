@@ -179,6 +179,12 @@ test "a prism beyond the search doesn't pass for a nearer surface" {
   }
 }
 
+// The four main tones nearly repeat after 4,718,791 mm.
+test "a prism on a far hill doesn't pass for a wall 41 m away" {
+  var rig = Rig([wall(4_760_000, reflectance: each(900.0, 1_500.0))], seed: each(0..50))
+  expect rig.measure() fails :disagreement
+}
+
 test "a leaf is noticed, however it compares with the wall" {
   target = wall(42_000)
   var rig = Rig([target, leaf(each(3_000, 30_000, 41_000, 41_900), target, each(0.2, 1.0, 5.0))])

@@ -91,13 +91,11 @@ test "a weak echo has every tone read before one is outvoted" {
   expect is_near(rig.measure(), 42_000, 1) and rig.last_shots == shots
 }
 
-// This is the open question about rule 3 in NOTES.md. The scene looks like a lone faint wall at
-// 48,854 mm at the four main tones, so only a fifth shot for every faint wall could tell them
-// apart.
-test "a blend that mimics a lone wall never gets past a fifth tone" {
+// At the four main tones, this scene looks like a lone faint wall at 48,854 mm.
+test "leaves that mimic a faint wall don't give a blend" {
   scene = [glowing(64_777, 204.0), glowing(33_149, 148.0), glowing(28_856, 62.0)]
   for seed in 0..500 {
     var rig = Rig([], seed)
-    expect not gives_blend(edit rig, scene) or rig.last_shots == 8  // With four references.
+    expect not gives_blend(edit rig, scene)
   }
 }
