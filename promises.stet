@@ -28,6 +28,16 @@ spec fn is_accurate(answer: Int) -> Bool {
   }
 }
 
+// The four main tones were read, and at least one more if any reading was weak.
+spec fn has_read_enough() -> Bool {
+  (every tone: Tone { not tone.is_main or reference.window(tone) returned _ })
+    and (are_all_strong() or any reference.window(tone, _, _) returned _ { not tone.is_main })
+}
+
+spec fn are_all_strong() -> Bool {
+  every reference.window(_, echo, _) returned _ { echo.strength >= 512 }
+}
+
 spec fn fits_every_echo(seen: Brightness) -> Bool {
   seen.least <= seen.most
     and every brightness.of(_, _) returned one { one.least <= seen.least and seen.most <= one.most }

@@ -55,6 +55,9 @@ pub fn Rangefinder.measure(edit self, range: Range = Range {}) -> Millimeters fa
   // The same holds from the samples on, for a surface that isn't at a whole millimeter.
   claim if succeeds { is_accurate(result) }
 
+  // **No distance** rests on too few tones to expose a blend or a surface beyond the search.
+  claim if succeeds { has_read_enough() }
+
   // **No two echoes** behind a distance differ in brightness by more than the noise allows.
   claim if succeeds {
     every brightness.of(_, _) returned one {
@@ -137,7 +140,7 @@ pub fn Rangefinder.measure(edit self, range: Range = Range {}) -> Millimeters fa
 unique type Laser {} cleanup Instrument.laser_off()
 
 fn Rangefinder.find_distance(edit self) -> Position fails Refusal {
-  claim if succeeds { is_accurate(result) }
+  claim if succeeds { is_accurate(result) and has_read_enough() }
   claim if fails reason { is_true_reason(reason) }
 
   var windows: Windows = [none; slot_count], seen = Seen {}

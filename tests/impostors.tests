@@ -1,0 +1,41 @@
+// Looks for something that passes for a lone wall in range, and isn't one.
+import ../helpers { Rig, glowing, wall }
+import ../instrument { Tone }
+
+type Inside = Int where 0 <= it <= 100_000
+
+// These stay weak at the coarsest tone, and usable at the finest.
+type Weak = u16 where 160 <= it <= 490
+
+// Returns a rig whose scene is a perfect wall at the main tones, and half a turn out at the others.
+// It stands for any set of surfaces whose echoes happen to add up that way.
+fn mimic(distance: Int, strength: u16, seed: Int) -> Rig {
+  var rig = Rig([glowing(distance, F64(strength))], seed)
+  for tone in Tone.all {
+    if not tone.is_main { rig.simulator.slips[tone] = 32_768 }
+  }
+
+  rig
+}
+
+test "a weak echo that's only a wall at the main tones is refused" (
+  distance: Inside,
+  strength: Weak,
+  seed: u16,
+) {
+  var rig = mimic(distance, strength, seed)
+  expect rig.measure() fails _
+}
+
+// A false distance shows up along 100 m at a time, so these steps can't miss one.
+test "no prism beyond the search gives a distance, however far its echo carries" {
+  var rig = Rig([]), believed = List<Int>()
+  reflectance = each(500.0, 1_000.0, 1_500.0)
+  for distance in 120_100..9_000_000 by 997 {
+    rig.simulator.scene = [wall(distance, reflectance)]
+    _ = rig.measure() catch _ { continue }
+    believed.push(distance)
+  }
+
+  expect believed == []
+}
