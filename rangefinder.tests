@@ -161,14 +161,14 @@ test "the last main tone isn't read if no two of the first three agree" {
 }
 
 test "frequencies are added when a faint echo and a dim reference leave doubt" {
-  var rig = Rig([wall(95_000, reflectance: 0.25)])
+  var rig = Rig([glowing(95_000, 250.0)], seed: each(0..20))
   _ = rig.measure()
-  expect is_near(rig.measure(), 95_000, 2) and rig.last_shots == 4
+  expect is_near(rig.measure(), 95_000, 2) and rig.last_shots == 5
 
   rig.simulator.internal_strength = 200
   rig.simulator.wait(1m)
   _ = rig.measure()
-  expect is_near(rig.measure(), 95_000, 2) and rig.last_shots > 4
+  expect is_near(rig.measure(), 95_000, 2) and rig.last_shots > 5
 }
 
 test "a prism beyond the search doesn't pass for a nearer surface" {

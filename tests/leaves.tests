@@ -22,11 +22,12 @@ test "equal surfaces 30 mm apart are noticed" {
 
 // A fainter wall is left out, since its wide windows call for more tones with or without a hint.
 test "noise alone hardly ever passes for a hint of a leaf" {
-  var rig = Rig([glowing(42_000, each(300.0, 3_000.0))]), longer = 0
+  (strength, shots) = each((300.0, 10), (3_000.0, 8))
+  var rig = Rig([glowing(42_000, strength)]), longer = 0
   for _ in 0..1_000 {
     rig.simulator.wait(1m)
     _ = rig.measure()
-    if rig.last_shots != 8 { longer += 1 }
+    if rig.last_shots != shots { longer += 1 }
   }
 
   expect longer <= 1
