@@ -100,3 +100,21 @@ test "leaves that mimic a faint wall don't give a blend" {
     expect not gives_blend(edit rig, scene)
   }
 }
+
+// These gave distances 42 mm, 12 m and 650 mm from any real surface.
+test "a dim reference doesn't let a leaf blend with a bright wall" {
+  (internal, scene): (u16, List<Surface>) = match each(0..3) {
+    0 => (135, [glowing(69_176, 3_211.0), glowing(45_453, 321.0)])
+    1 => (200, [glowing(58_490, 3_043.0), glowing(26_983, 941.0), glowing(32_210, 1_763.0)])
+    else => (135, [glowing(95_726, 13_949.0), glowing(94_426, 13_996.0), glowing(28_181, 3_658.0)])
+  }
+
+  var rig = Rig([]), blends = 0
+  rig.simulator.internal_strength = internal
+  for _ in 0..50_000 {
+    rig.simulator.wait(1m)
+    if gives_blend(edit rig, scene) { blends += 1 }
+  }
+
+  expect blends == 0
+}
