@@ -35,7 +35,9 @@ spec fn has_read_enough() -> Bool {
 }
 
 spec fn are_all_strong() -> Bool {
-  every reference.window(_, echo, _) returned _ { echo.strength >= 512 }
+  every reference.window(_, echo, internal) returned _ {
+    echo.strength >= 512 and internal.strength >= 512
+  }
 }
 
 spec fn fits_every_echo(seen: Brightness) -> Bool {

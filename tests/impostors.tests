@@ -6,11 +6,13 @@ type Inside = Int where 0 <= it <= 100_000
 
 // These stay weak at the coarsest tone, and usable at the finest.
 type Weak = u16 where 160 <= it <= 490
+type Usable = u16 where 160 <= it <= 4_000
 
 // Returns a rig whose scene is a perfect wall at the main tones, and half a turn out at the others.
 // It stands for any set of surfaces whose echoes happen to add up that way.
-fn mimic(distance: Int, strength: u16, seed: Int) -> Rig {
-  var rig = Rig([glowing(distance, F64(strength))], seed)
+fn mimic(distance: Int, echo: u16, internal: u16, seed: Int) -> Rig {
+  var rig = Rig([glowing(distance, F64(echo))], seed)
+  rig.simulator.internal_strength = internal
   for tone in Tone.all {
     if not tone.is_main { rig.simulator.slips[tone] = 32_768 }
   }
@@ -18,18 +20,21 @@ fn mimic(distance: Int, strength: u16, seed: Int) -> Rig {
   rig
 }
 
-test "a weak echo that's only a wall at the main tones is refused" (
+test "what's only a wall at the main tones is refused, if the echo or the reference is weak" (
   distance: Inside,
-  strength: Weak,
+  weak: Weak,
+  other: Usable,
   seed: u16,
 ) {
-  var rig = mimic(distance, strength, seed)
+  (echo, internal) = each((weak, other), (other, weak))
+  var rig = mimic(distance, echo, internal, seed)
   expect rig.measure() fails _
 }
 
 // A false distance shows up along 100 m at a time, so these steps can't miss one.
 test "no prism beyond the search gives a distance, however far its echo carries" {
   var rig = Rig([]), believed = List<Int>()
+  rig.simulator.internal_strength = each(u16(150), 3_000)
   reflectance = each(500.0, 1_000.0, 1_500.0)
   for distance in 120_100..9_000_000 by 997 {
     rig.simulator.scene = [wall(distance, reflectance)]
