@@ -25,8 +25,8 @@ pub data Seen {
   possible: Brightness = unknown,
   // If this is none, then the noise was unusually strong, or there's a leaf that hardly shows.
   likely: Brightness? = unknown,
-  // In a weak echo, noise can hide a leaf that's bright enough to spoil a reading.
-  has_weak_echo: Bool = false,
+  // In a weak echo or reference, noise can hide a leaf that's bright enough to spoil a reading.
+  has_weak_sample: Bool = false,
 }
 
 // A lone surface of this brightness could give these strengths, with 10 of noise on each and a gain

@@ -148,7 +148,7 @@ fn Rangefinder.find_distance(edit self) -> Position fails Refusal {
     invariant are_the_readings(windows) and fits_every_echo(seen.possible)
     invariant hold_the_truth(windows) and holds_the_brightness(seen.possible)
     invariant is_between_tones()
-    invariant seen.has_weak_echo or are_all_strong()
+    invariant seen.has_weak_sample or are_all_strong()
     invariant seen.possible == brightness.unknown or reference.window called
     decreases windows.count(window => window is none)
 
@@ -172,13 +172,13 @@ fn Rangefinder.find_distance(edit self) -> Position fails Refusal {
   }
 }
 
-// A weak echo's four windows are wide enough to agree on a blend, or on a surface kilometers away.
+// Four weak readings' windows are wide enough to agree on a blend, or on a surface kilometers away.
 // In random scenes this tone exposed the most of those, and the detector is sensitive to it.
 const fifth_tone = Tone.mhz_27
 
 // Returns a tone that has to be read before any distance is believed. That's each main tone, and
 // then all the others if there's a hint of a leaf, since any of them may show it. With no hint, a
-// weak echo still takes the fifth.
+// weak echo or reference still takes the fifth.
 fn required_tone(windows: Windows, seen: Seen) -> Tone? {
   claim if result is some(tone) { windows[Int(tone)] is none }
 
@@ -186,9 +186,9 @@ fn required_tone(windows: Windows, seen: Seen) -> Tone? {
     if tone.is_main and windows[slot] is none { return tone }
   }
 
-  may_be_leaf = seen.likely is none or seen.has_weak_echo and not has_candidate(windows)
+  may_be_leaf = seen.likely is none or seen.has_weak_sample and not has_candidate(windows)
   if may_be_leaf { return nearest_unread(windows, slot_count - 1) }
-  if seen.has_weak_echo and windows[Int(fifth_tone)] is none { fifth_tone } else { none }
+  if seen.has_weak_sample and windows[Int(fifth_tone)] is none { fifth_tone } else { none }
 }
 
 // Returns the unread tone that can best stand in for the one in the slot. A tie goes to the finer.
@@ -227,7 +227,7 @@ fn Rangefinder.read(edit self, tone: Tone, edit seen: Seen) -> Window fails Refu
   internal = @fresh_reference(tone, echo.sample)
   seen.possible = seen.possible.overlap(brightness.of(echo, internal)) else fail :leaf_in_beam
   seen.likely = seen.likely?.overlap(brightness.likely(echo, internal))
-  if echo.sample.strength < good_strength { seen.has_weak_echo = true }
+  if min(echo.sample.strength, internal.strength) < good_strength { seen.has_weak_sample = true }
   if is_faint { fail :too_faint }
   reference.window(tone, echo.sample, internal)
 }

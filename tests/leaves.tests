@@ -101,12 +101,11 @@ test "leaves that mimic a faint wall don't give a blend" {
   }
 }
 
-// These gave distances 42 mm, 12 m and 650 mm from any real surface.
+// These gave distances 42 mm and 12 m from any real surface.
 test "a dim reference doesn't let a leaf blend with a bright wall" {
-  (internal, scene): (u16, List<Surface>) = match each(0..3) {
+  (internal, scene): (u16, List<Surface>) = match each(0..2) {
     0 => (135, [glowing(69_176, 3_211.0), glowing(45_453, 321.0)])
-    1 => (200, [glowing(58_490, 3_043.0), glowing(26_983, 941.0), glowing(32_210, 1_763.0)])
-    else => (135, [glowing(95_726, 13_949.0), glowing(94_426, 13_996.0), glowing(28_181, 3_658.0)])
+    else => (200, [glowing(58_490, 3_043.0), glowing(26_983, 941.0), glowing(32_210, 1_763.0)])
   }
 
   var rig = Rig([]), blends = 0
@@ -117,4 +116,17 @@ test "a dim reference doesn't let a leaf blend with a bright wall" {
   }
 
   expect blends == 0
+}
+
+// This is an open question in NOTES.md. Within a dim reference's noise, the scene looks like a wall
+// at 95,076 mm whose 84 MHz tone has slipped, so only refusing every slip could tell them apart.
+test "a blend that mimics a slip takes a dim reference, and all eight tones" {
+  scene = [glowing(95_726, 13_949.0), glowing(94_426, 13_996.0), glowing(28_181, 3_658.0)]
+  var rig = Rig([])
+  internal = each(u16(135), 256, 3_000)
+  rig.simulator.internal_strength = internal
+  for _ in 0..5_000 {
+    rig.simulator.wait(1m)
+    expect not gives_blend(edit rig, scene) or internal == 135 and rig.last_shots >= 16
+  }
 }
