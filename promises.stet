@@ -74,6 +74,17 @@ spec fn could_give_every_echo(truth: Int) -> Bool {
   every brightness.of(echo, internal) returned _ { brightness.could_give(truth, echo, internal) }
 }
 
+// The internal sample is this tone's, whether it was kept or is new, and is fresh for the echo.
+spec fn is_reference_for(
+  tone: Tone,
+  echo: Sample,
+  internal: Sample,
+  kept: reference.Usable?,
+) -> Bool {
+  (kept == internal or Instrument.shoot(tone, :internal) returned :sample(internal))
+    and not are_far_apart(echo, internal)
+}
+
 spec fn are_far_apart(echo: Sample, internal: Sample) -> Bool {
   (echo.time - internal.time).abs() > 30_000
     or (Int(echo.millidegrees) - internal.millidegrees).abs() > 500

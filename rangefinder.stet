@@ -69,6 +69,13 @@ pub fn Rangefinder.measure(edit self, range: Range = Range {}) -> Millimeters fa
     last brightness.of(echo, internal) returned _ and echo.sample == sample
   }
 
+  // A brightness comes from the echo as it was caught, and from a fresh reference at its own tone.
+  claim before brightness.of(echo, internal) {
+    last Attenuator.catch_echo(_, tone) returned caught
+      and caught == echo
+      and is_reference_for(tone, echo.sample, internal, old @references[Int(tone)])
+  }
+
   // **A refusal** gives a true reason, and only the range can refuse a settled distance.
   claim if fails reason { is_true_reason(reason) }
   claim every verdict.judge(_) returned found {
