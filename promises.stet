@@ -56,7 +56,8 @@ spec fn is_true_reason(reason: Refusal) -> Bool {
       and echo.strength >= 4_095
     :too_near | :too_far => last verdict.judge(_) returned :settled(_)
     :disagreement => not could_be_settled()
-    :ambiguous => every tone: Tone { reference.window(tone) returned _ }
+    :ambiguous => last verdict.judge(windows) returned :doubtful(_)
+      and every tone: Tone { windows[Int(tone)] is not none }
     :bad_reference => last Instrument.shoot(_, beam) returned :sample(internal)
       and beam == :internal
       and not (100 <= internal.strength < 4_095)
