@@ -51,6 +51,7 @@ pub fn Attenuator.catch_echo(edit self, tone: Tone) -> Echo fails Refusal {
   }
 
   claim if succeeds { result.sample.strength >= 512 or result.attenuation == 0 }
+  claim every Instrument.shoot(_, beam) returned _ { beam is :outside(_) }
 
   claim before Instrument.shoot(shot, beam) {
     shot == tone

@@ -130,3 +130,11 @@ spec fn needs_reference(tone: Tone, kept: reference.Usable?) -> Bool {
     and (echo.strength >= 100 or reference.window called)
     and if kept is some(internal) { are_far_apart(echo, internal) }
 }
+
+spec fn keeps_new_references(references: [reference.Usable?; slot_count]) -> Bool {
+  every Instrument.shoot(tone, beam) returned answer {
+    if beam is :internal and answer is :sample(internal) and 100 <= internal.strength < 4_095 {
+      references[Int(tone)] == internal
+    }
+  }
+}

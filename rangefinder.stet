@@ -134,6 +134,9 @@ pub fn Rangefinder.measure(edit self, range: Range = Range {}) -> Millimeters fa
         and Instrument.shoot(tone, :internal) returned :sample(kept)
   }
 
+  // Each usable reference is kept, so that the next measurement needn't take it again.
+  claim keeps_new_references(@references)
+
   _laser = Laser {}
   if Instrument.laser_on() is :fault { fail :instrument_fault }
 
@@ -149,12 +152,13 @@ unique type Laser {} cleanup Instrument.laser_off()
 fn Rangefinder.find_distance(edit self) -> Position fails Refusal {
   claim if succeeds { is_accurate(result) and has_read_enough() }
   claim if fails reason { is_true_reason(reason) }
+  claim keeps_new_references(@references)
 
   var windows: Windows = [none; slot_count], seen = Seen {}
   loop {
     invariant are_the_readings(windows) and fits_every_echo(seen.possible)
     invariant hold_the_truth(windows) and holds_the_brightness(seen.possible)
-    invariant is_between_tones()
+    invariant is_between_tones() and keeps_new_references(@references)
     invariant seen.has_weak_sample or are_all_strong()
     invariant seen.possible == brightness.unknown or reference.window called
     decreases windows.count(window => window is none)
@@ -218,6 +222,11 @@ fn nearest_unread(windows: Windows, slot: verdict.Slot) -> Tone? {
 fn Rangefinder.read(edit self, tone: Tone, edit seen: Seen) -> Window fails Refusal {
   claim every Instrument.shoot(shot, _) returned _ { shot == tone }
   claim if succeeds { reference.window(tone) returned _ }
+  claim keeps_new_references(@references)
+  claim every other: Tone {
+    other == tone or @references[Int(other)] == old @references[Int(other)]
+  }
+
   claim if fails reason { reason == :leaf_in_beam or is_true_reason(reason) }
   claim if fails :leaf_in_beam and not has_flickered() {
     every truth in old seen.possible.least..=old seen.possible.most {

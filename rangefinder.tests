@@ -17,7 +17,7 @@ test "a wall takes eight shots at first, and four while the references last" {
   expect is_near(rig.measure(), 42_000, 1) and rig.last_shots == 4
 }
 
-test "a stale reference is measured again" {
+test "a stale reference is measured again, and the new one is kept" {
   var rig = Rig([wall(42_000)])
   _ = rig.measure()
   match each(0..4) {
@@ -28,6 +28,7 @@ test "a stale reference is measured again" {
   }
 
   expect is_near(rig.measure(), 42_000, 1) and rig.last_shots == 8
+  expect is_near(rig.measure(), 42_000, 1) and rig.last_shots == 4
 }
 
 test "a reference that's stale as soon as it's taken isn't used" {
