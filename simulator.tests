@@ -63,3 +63,9 @@ test "two faint surfaces 20 mm apart differ from a wall between them by less tha
   lone = Simulator([glowing(79_990, 150.0)]).received(tone, :outside(0))
   expect (blend.x - lone.x).hypot(blend.y - lone.y) < 10.0
 }
+
+test "waits that are shorter than a millisecond add up" {
+  var simulator = Simulator([])
+  for _ in 0..120_000 { simulator.wait(500us) }
+  expect shoot(edit simulator, :mhz_1, :internal).time == 60_020
+}
