@@ -69,3 +69,10 @@ test "waits that are shorter than a millisecond add up" {
   for _ in 0..120_000 { simulator.wait(500us) }
   expect shoot(edit simulator, :mhz_1, :internal).time == 60_020
 }
+
+test "the clock reads the same however a wait is split up" (waits: List<u32>) {
+  var piecemeal = Simulator([]), at_once = Simulator([])
+  for micros in waits { piecemeal.wait(Int(micros) * 1us) }
+  at_once.wait(waits.sum(micros => Int(micros)) * 1us)
+  expect shoot(edit piecemeal, :mhz_1, :internal) == shoot(edit at_once, :mhz_1, :internal)
+}
