@@ -7,12 +7,14 @@ pub module
 
 import math { tau }
 import random
-import ./instrument { Beam, Instrument, Milliseconds, Sample, Tone, full_scale, turn }
+import ./instrument { Beam, Instrument, Sample, Tone, full_scale, turn }
 
 // `reflectance` is 1 for white paper, and hundreds for a surveyor's prism. `share` is the fraction
 // of the beam that falls on this surface.
 pub data Surface { millimeters: F64, reflectance: F64 = 0.3, share: F64 = 1.0 }
   where 0.0 <= millimeters <= 1e9 and 0.0 <= reflectance <= 1e9 and 0.0 <= share <= 1.0
+
+type Elapsed = Duration where it >= 0s
 
 pub type Simulator {
   // What's in the beam. If it's empty, the beam points at the sky.
@@ -28,11 +30,11 @@ pub type Simulator {
   pub breaks_after: Size? = none,
   pub readonly shots: Int = 0,
   pub readonly is_laser_on: Bool = false,
-  time: Milliseconds = 0,
+  time: Elapsed = 0s,
   rng: random.Rng,
 }
 
-const shot_ms = 20
+const shot_time = 20ms
 const noise_deviation = 2.0
 
 // The same seed and the same calls give the same samples.
@@ -44,7 +46,7 @@ pub fn Simulator.new(take scene: List<Surface>, seed: Int = 0) -> Simulator {
 pub fn Simulator.wait(edit self, time: Duration) {
   require time >= 0s
 
-  @time += time.ms()
+  @time += time
 }
 
 pub Simulator is Instrument {
@@ -59,7 +61,7 @@ pub Simulator is Instrument {
     if not @is_laser_on { panic("a shot was taken with the laser off") }
     if @is_broken() { return :fault }
     @shots += 1
-    @time += shot_ms
+    @time += shot_time
     @millidegrees += @millidegrees_per_shot
 
     wave = @received(tone, beam)
@@ -69,7 +71,7 @@ pub Simulator is Instrument {
     steps = (y.atan2(x) / tau * F64(turn)).round().to_int() else panic("an angle is finite")
     slip = if beam is :internal { 0 } else { @slips.get(tone) else 0 }
     lag = if strength == full_scale { u16.wrap(@rng.next()) } else { u16.wrap(steps) +% slip }
-    :sample(Sample { lag, strength, time: @time, millidegrees: @millidegrees })
+    :sample(Sample { lag, strength, time: @time.ms(), millidegrees: @millidegrees })
   }
 }
 
@@ -103,7 +105,7 @@ fn Simulator.received(self, tone: Tone, beam: Beam) -> Wave {
 // What the electronics add to each distance. It grows by 0.4 mm a degree, and wanders by up to 3 mm
 // either way over an hour.
 fn Simulator.delay_mm(self, tone: Tone) -> F64 {
-  wander = 3.0 * (tau * F64(@time) / 3_600_000.0).sin()
+  wander = 3.0 * (tau * @time.float_seconds() / 3_600.0).sin()
   730.0 + 97.0 * F64(Int(tone)) + 0.0004 * F64(@millidegrees) + wander
 }
 
