@@ -76,3 +76,13 @@ test "the clock reads the same however a wait is split up" (waits: List<u32>) {
   at_once.wait(waits.sum(micros => Int(micros)) * 1us)
   expect shoot(edit piecemeal, :mhz_1, :internal) == shoot(edit at_once, :mhz_1, :internal)
 }
+
+// A default simulator gets this hot after a billion shots, which a soak test takes in minutes.
+test "a temperature that's off the thermometer's scale is a fault" {
+  var simulator = Simulator([])
+  (start, step) = each((i32.max_value() - 2, i32(2)), (i32.min_value() + 2, i32(-2)))
+  simulator.millidegrees = start
+  simulator.millidegrees_per_shot = step
+  expect shoot(edit simulator, :mhz_1, :internal).millidegrees == start + step
+  with Instrument = edit simulator { expect Instrument.shoot(:mhz_1, :internal) is :fault }
+}
