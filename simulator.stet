@@ -9,6 +9,9 @@ import math { tau }
 import random
 import ./instrument { Beam, Instrument, Sample, Tone, full_scale, turn }
 
+// A caller can set most of the fields to anything, and no value may overflow.
+must only panic explicitly
+
 // `reflectance` is 1 for white paper, and hundreds for a surveyor's prism. `share` is the fraction
 // of the beam that falls on this surface.
 pub data Surface { millimeters: F64, reflectance: F64 = 0.3, share: F64 = 1.0 }
