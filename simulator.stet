@@ -23,7 +23,7 @@ pub type Simulator {
   // What's in the beam. If it's empty, the beam points at the sky.
   pub scene: List<Surface>,
   pub millidegrees: i32 = 20_000,
-  // How much each shot heats the instrument.
+  // How much each shot heats the instrument. A shot that would take it off the scale is a fault.
   pub millidegrees_per_shot: i32 = 2,
   // The strength of the internal path at the coarsest tone.
   pub internal_strength: u16 = 3_000,
@@ -63,9 +63,9 @@ pub Simulator is Instrument {
   fn shoot(edit self, tone: Tone, beam: Beam) -> Instrument.shoot {
     if not @is_laser_on { panic("a shot was taken with the laser off") }
     if @is_broken() { return :fault }
+    @millidegrees = @millidegrees.checked_add(@millidegrees_per_shot) else return :fault
     @shots += 1
     @time += shot_time
-    @millidegrees += @millidegrees_per_shot
 
     wave = @received(tone, beam)
     x = wave.x + noise_deviation * @rng.normal()
