@@ -3,14 +3,17 @@
 ## Open questions
 - **Rule 3 isn't kept in full. Is what's left acceptable?** It's still the aim, and README.md has the rates.
   - Two faint surfaces 20 mm apart differ from one wall between them by less than the noise, at every tone, so no driver could refuse them and still measure that wall. "One real surface" is taken to mean within 25 mm of one, as in rule 2.
-  - Several leaves and a faint wall can look like one surface at all four main tones. Echoes of strength 204, 148 and 62 from 64,777, 33,149 and 28,856 mm give 48,854 mm one time in five. Reading every tone for every weak echo would catch that scene, but would take eight shots for each faint clear wall. SPEC.md asks for few shots, so that isn't done.
+  - Several leaves and a faint wall can look like one surface at five tones. Echoes of strength 106, 29 and 83 from 32,700, 12,253 and 408 mm can give 16,554 mm.
+  - With a dim reference, a blend can look like a wall with one slipped frequency. tests/leaves.tests has a scene that's 650 mm out one time in ten. Refusing whenever weak readings disagree would catch it, but SPEC.md says to add frequencies then, so that isn't done.
+- **Is a fifth tone worth its shot?** SPEC.md asks for few shots, and also that leaves are noticed. A weak echo or reference takes a fifth tone, since without it blends are over ten times as common and far prisms pass for near walls. A strong one doesn't, so rule 2 fails for a prism beyond 120 m. Making 246 MHz a main tone would cost a strong echo five shots for four. In trials that took the wrong distances from 784 to 0 in 3 million far prisms with a slip, and from 721 to 15 in a million double slips.
+- **Can the device restart without the caller knowing?** README.md tells the caller to make a new Rangefinder. If they don't, references from before the restart can pass for fresh, and the distance is out by however much the electronics' delay changed. The clock doesn't always show a restart, so the cure would be a boot count in each sample.
 - **May a frequency that disagrees be left out?** SPEC.md adds frequencies when they disagree, which only helps if one can then go unaccepted. One is left out, if it alone explains the disagreement. Two are never left out, so that ends in a refusal at once.
 - **Should a leaf be seen through, or only noticed?** It's noticed, and the measurement is refused. Two surfaces are two candidates, and the driver can't know which one the surveyor means.
 - **What is the instrument?** SPEC.md gives no numbers. Its frequencies, range, noise and drift are this project's own choices, and README.md lists them.
 
 ## Rules that must always hold
 1. I get a distance only when exactly one candidate in range agrees with every accepted frequency.
-2. One bad frequency never gives me a distance that's over 25 mm from the truth.
+2. One bad frequency never gives me a distance that's over 25 mm from the truth. The second open question says where the driver falls short of this.
 3. When a leaf shares the beam, I get a refusal or one real surface, and not a blend of the leaf and the wall. The first open question says where the driver falls short of this.
 4. A saturated sample never contributes to a distance.
 5. The laser is off after every outcome.
@@ -20,7 +23,7 @@
 ## Other rules
 - It takes five agreeing frequencies to outvote one, and none is left out if either of two could be the bad one.
 - Uneven brightness is refused at once. It's never outvoted, since the odd tone may be the one glimpse of the wall.
-- All eight tones are read if the brightnesses only agree by using over half of the noise limit, or if the readings disagree and an echo's strength was under 512.
+- All eight tones are read if the brightnesses only agree by using over half of the noise limit, or if the readings disagree and an echo's or a reference's strength was under 512.
 - A narrow range saves no shots. All 120 m are searched anyway, so that a leaf outside the range can't pass for a surface inside it.
 - The range is compared with the measured distance, so a surface at its very edge may be refused.
 - An echo with a strength under 100 isn't used. If that happens at any tone that's read, the measurement is refused. After the first tone, it may still take a shot for its reference, to tell `too_faint` from `leaf_in_beam`.

@@ -6,8 +6,8 @@ pub module
 // millimeters that delays the echo by one whole turn, which is half a wavelength.
 //
 // The main periods come from a search for three things, which tests check. Any three of them settle
-// a clear echo. A surface beyond the range doesn't pass for a nearer one. And there's no gap
-// between two surfaces at which their blend looks like one surface at all four.
+// a clear echo. A strong echo from beyond the range doesn't pass for a nearer one, short of 4.7 km.
+// And there's no gap between two surfaces at which their blend looks like one surface at all four.
 pub table Tone | period: Int | is_main: Bool {
   mhz_1        | 121_000     | true
   mhz_4        | 42_000      | false

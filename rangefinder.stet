@@ -184,7 +184,7 @@ fn Rangefinder.find_distance(edit self) -> Position fails Refusal {
 }
 
 // Four weak readings' windows are wide enough to agree on a blend, or on a surface kilometers away.
-// In random scenes this tone exposed the most of those, and the detector is sensitive to it.
+// In random scenes, no other tone did better than this one at exposing those.
 const fifth_tone = Tone.mhz_27
 
 // Returns a tone that has to be read before any distance is believed. That's each main tone, and
