@@ -44,3 +44,11 @@ test "no prism beyond the search gives a distance, however far its echo carries"
 
   expect believed == []
 }
+
+test "the main tones alone refuse a strong echo from beyond the search, short of 4.7 km" {
+  var rig = Rig([])
+  for distance in 120_100..4_700_000 by 997 {
+    rig.simulator.scene = [glowing(distance, 700.0)]
+    expect rig.measure() fails _
+  }
+}
