@@ -68,6 +68,7 @@ pub fn Attenuator.catch_echo(edit self, tone: Tone) -> Echo fails Refusal {
         shot == tone and beam is :outside(lower) and lower == least - 1 and sample.strength >= 4_095
       }
 
+    // Each retry is at a better setting than the last shot.
     invariant Instrument.shoot never called or is_better_setting(tone, @setting)
     invariant saturated_only_below(tone, least)
     decreases (max_attenuation - least, @setting)

@@ -30,9 +30,12 @@ spec fn is_accurate(answer: Int) -> Bool {
 
 // The four main tones were read, and at least one more if any reading was weak.
 spec fn has_read_enough() -> Bool {
-  (every tone: Tone { not tone.is_main or reference.window(tone) returned _ })
-    and (are_all_strong() or any reference.window(tone, _, _) returned _ { not tone.is_main })
+  (every tone: Tone { not is_main(tone) or reference.window(tone) returned _ })
+    and (are_all_strong() or any reference.window(tone, _, _) returned _ { not is_main(tone) })
 }
+
+// They're written out, so that a change to the table of tones can't change the promise.
+spec fn is_main(tone: Tone) -> Bool { tone is :mhz_1 | :mhz_10 | :mhz_84 | :mhz_678 }
 
 spec fn are_all_strong() -> Bool {
   every reference.window(_, echo, internal) returned _ {
