@@ -3,7 +3,7 @@
 ## Open questions
 - **Rule 3 isn't kept in full. Is what's left acceptable?** It's still the aim, and README.md has the rates.
   - Two faint surfaces 20 mm apart differ from one wall between them by less than the noise, at every tone, so no driver could refuse them and still measure that wall. "One real surface" is taken to mean within 25 mm of one, as in rule 2.
-  - Several leaves and a faint wall can look like one surface at five tones. Echoes of strength 106, 29 and 83 from 32,700, 12,253 and 408 mm can give 16,554 mm.
+  - Several leaves and a faint wall can look like one surface at five tones. Echoes of strength 106, 29 and 83 from 32,700, 12,253 and 408 mm give 16,554 mm about one time in twelve.
   - With a dim reference, a blend can look like a wall with one slipped frequency. tests/leaves.tests has a scene that's 650 mm out one time in ten. Refusing whenever weak readings disagree would catch it, but SPEC.md says to add frequencies then, so that isn't done.
 - **Is a fifth tone worth its shot?** SPEC.md asks for few shots, and also that leaves are noticed. A weak echo or reference takes a fifth tone, since without it blends are over ten times as common and far prisms pass for near walls. A strong one doesn't, so rule 2 fails for a prism beyond 120 m. Making 246 MHz a main tone would cost a strong echo five shots for four. In trials that took the wrong distances from 784 to 0 in 3 million far prisms with a slip, and from 721 to 15 in a million double slips.
 - **Can the device restart without the caller knowing?** README.md tells the caller to make a new Rangefinder. If they don't, references from before the restart can pass for fresh, and the distance is out by however much the electronics' delay changed. The clock doesn't always show a restart, so the cure would be a boot count in each sample.

@@ -55,7 +55,7 @@ pub fn Rangefinder.measure(edit self, range: Range = Range {}) -> Millimeters fa
   // The same holds from the samples on, for a surface that isn't at a whole millimeter.
   claim if succeeds { is_accurate(result) }
 
-  // **No distance** rests on too few tones to expose a blend or a surface beyond the search.
+  // **The tones** behind a distance are the four main ones, and a fifth if any reading was weak.
   claim if succeeds { has_read_enough() }
 
   // **No two echoes** behind a distance differ in brightness by more than the noise allows.
