@@ -39,11 +39,18 @@ pub type Attenuation = Int where 0 <= it <= max_attenuation
 // Where a shot goes. The internal path stands for a distance of zero, and isn't attenuated.
 pub type Beam = outside(Attenuation) | internal
 
-// The instrument's own clock, which never runs backward.
+// The instrument's own clock, which never runs backward within one start.
 pub type Milliseconds = Int where it >= 0
 
 // What one shot measured, and the conditions at the time.
-pub data Sample { lag: u16, strength: u16, time: Milliseconds, millidegrees: i32 }
+pub data Sample {
+  lag: u16,
+  strength: u16,
+  time: Milliseconds,
+  millidegrees: i32,
+  // How many times the device has started. Leave it out if the device can't tell.
+  starts: Int = 0,
+}
 
 // A saturated sample's lag is meaningless, and so is its strength.
 pub fn Sample.is_saturated(self) -> Bool { @strength >= full_scale }

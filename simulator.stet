@@ -33,7 +33,12 @@ pub type Simulator {
   pub breaks_after: Size? = none,
   pub readonly shots: Int = 0,
   pub readonly is_laser_on: Bool = false,
+  // The time since it was made. Its own clock only shows the part since the last start.
   time: Elapsed = 0s,
+  clock: Elapsed = 0s,
+  starts: Int = 1,
+  // The millimeters that restarts have added to the delay.
+  added_delay: F64 = 0.0,
   rng: random.Rng,
 }
 
@@ -50,6 +55,17 @@ pub fn Simulator.wait(edit self, time: Duration) {
   require time >= 0s
 
   @time += time
+  @clock += time
+}
+
+// Starts the device again, with its clock at zero and its delay longer by this many millimeters,
+// which may be negative. Nothing else changes, so the laser stays as it was.
+pub fn Simulator.restart(edit self, delay_change: F64) {
+  require delay_change.is_finite()
+
+  @starts += 1
+  @clock = 0s
+  @added_delay += delay_change
 }
 
 pub Simulator is Instrument {
@@ -65,7 +81,7 @@ pub Simulator is Instrument {
     if @is_broken() { return :fault }
     @millidegrees = @millidegrees.checked_add(@millidegrees_per_shot) else return :fault
     @shots += 1
-    @time += shot_time
+    @wait(shot_time)
 
     wave = @received(tone, beam)
     x = wave.x + noise_deviation * @rng.normal()
@@ -74,7 +90,13 @@ pub Simulator is Instrument {
     steps = (y.atan2(x) / tau * F64(turn)).round().to_int() else panic("an angle is finite")
     slip = if beam is :internal { 0 } else { @slips.get(tone) else 0 }
     lag = if strength == full_scale { u16.wrap(@rng.next()) } else { u16.wrap(steps) +% slip }
-    :sample(Sample { lag, strength, time: @time.ms(), millidegrees: @millidegrees })
+    :sample(Sample {
+      lag,
+      strength,
+      time: @clock.ms(),
+      millidegrees: @millidegrees,
+      starts: @starts,
+    })
   }
 }
 
@@ -109,7 +131,7 @@ fn Simulator.received(self, tone: Tone, beam: Beam) -> Wave {
 // either way over an hour.
 fn Simulator.delay_mm(self, tone: Tone) -> F64 {
   wander = 3.0 * (tau * @time.float_seconds() / 3_600.0).sin()
-  730.0 + 97.0 * F64(Int(tone)) + 0.0004 * F64(@millidegrees) + wander
+  730.0 + 97.0 * F64(Int(tone)) + 0.0004 * F64(@millidegrees) + wander + @added_delay
 }
 
 // Light falls off with the square of the distance, except within the first 300 mm or so.

@@ -86,3 +86,16 @@ test "a temperature that's off the thermometer's scale is a fault" {
   expect shoot(edit simulator, :mhz_1, :internal).millidegrees == start + step
   with Instrument = edit simulator { expect Instrument.shoot(:mhz_1, :internal) is :fault }
 }
+
+test "a restart is counted, zeroes the clock, and changes the delay by just what's given" {
+  var simulator = Simulator([])
+  simulator.wait(15m)  // The wander is at its peak, and doesn't go back with the clock.
+  change = each(60, 0, -25)
+  for _ in 0..3 {
+    earlier = shoot(edit simulator, :mhz_246, :internal)
+    simulator.restart(F64(change))
+    later = shoot(edit simulator, :mhz_246, :internal)
+    expect later.starts == earlier.starts + 1 and later.time == 20
+    expect is_near(i16.wrap(later.lag -% earlier.lag), turn * change / 610, 60)
+  }
+}
