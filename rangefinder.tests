@@ -31,6 +31,15 @@ test "a stale reference is measured again, and the new one is kept" {
   expect is_near(rig.measure(), 42_000, 1) and rig.last_shots == 4
 }
 
+test "a restart makes every reference stale, though the clock and the thermometer don't show it" {
+  var rig = Rig([wall(42_000)])
+  _ = rig.measure()
+  shots = rig.last_shots
+  rig.simulator.restart(60.0)
+  expect is_near(rig.measure(), 42_000, 1) and rig.last_shots == shots
+  expect is_near(rig.measure(), 42_000, 1) and rig.last_shots == shots / 2
+}
+
 test "a reference that's stale as soon as it's taken isn't used" {
   var rig = Rig([wall(42_000)])
   rig.simulator.millidegrees_per_shot = 501

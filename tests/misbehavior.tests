@@ -11,6 +11,8 @@ type Tampered {
   // The scene becomes `later_scene` once this many shots have been taken.
   changes_after: Int? = none,
   later_scene: List<Surface> = [],
+  // The device restarts once this many shots have been taken, and its delay is then 60 mm longer.
+  restarts_after: Int? = none,
 }
 
 Tampered is Instrument {
@@ -24,6 +26,7 @@ Tampered is Instrument {
 
   fn shoot(edit self, tone: Tone, beam: Beam) -> Instrument.shoot {
     if @changes_after == @simulator.shots { @simulator.scene = @later_scene }
+    if @restarts_after == @simulator.shots { @simulator.restart(60.0) }
     answer = with Instrument = edit @simulator { Instrument.shoot(tone, beam) }
     if answer is :sample(sample) and sample.strength == 4_095 and @saturated is some(garbage) {
       return :sample(Sample { ..sample, strength: garbage.0, lag: garbage.1 })
@@ -62,6 +65,13 @@ test "a leaf that blows in or out partway through is noticed" {
 
   instrument.changes_after = each(3, 5)
   expect outcome(edit instrument) == "leaf_in_beam"
+}
+
+test "a restart between an echo and the reference that's taken for it is refused as drifting" {
+  shots = each(1, 3, 5, 7)
+  var instrument = Tampered { simulator: Simulator([wall]), restarts_after: shots }
+  expect outcome(edit instrument) == "drifting"
+  expect instrument.simulator.shots == shots + 1
 }
 
 // Nothing provides the port here, so each answer is generated.
