@@ -90,7 +90,8 @@ spec fn is_reference_for(
 }
 
 spec fn are_far_apart(echo: Sample, internal: Sample) -> Bool {
-  (echo.time - internal.time).abs() > 30_000
+  echo.starts != internal.starts
+    or (echo.time - internal.time).abs() > 30_000
     or (Int(echo.millidegrees) - internal.millidegrees).abs() > 500
 }
 

@@ -113,6 +113,7 @@ pub fn Rangefinder.measure(edit self, range: Range = Range {}) -> Millimeters fa
   claim before reference.window(_, echo, internal) {
     echo.strength < 4_095
       and internal.strength < 4_095
+      and echo.starts == internal.starts
       and (echo.time - internal.time).abs() <= 30_000
       and (Int(echo.millidegrees) - internal.millidegrees).abs() <= 500
   }

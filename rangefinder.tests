@@ -40,6 +40,19 @@ test "a restart makes every reference stale, though the clock and the thermomete
   expect is_near(rig.measure(), 42_000, 1) and rig.last_shots == shots / 2
 }
 
+type Event = sight | sleep(u16) | restart(i16)
+
+test "no run of sights, sleeps and restarts moves a wall" (events: List<Event>, seed: u16) {
+  var rig = Rig([wall(42_000)], seed)
+  for event in events {
+    match event {
+      :sight => expect is_near(rig.measure(), 42_000, 1)
+      :sleep(ms) => rig.simulator.wait(Int(ms) * 1ms)
+      :restart(delay_change) => rig.simulator.restart(F64(delay_change))
+    }
+  }
+}
+
 test "a reference that's stale as soon as it's taken isn't used" {
   var rig = Rig([wall(42_000)])
   rig.simulator.millidegrees_per_shot = 501
