@@ -6,7 +6,6 @@
   - Several leaves and a faint wall can look like one surface at five tones. Echoes of strength 106, 29 and 83 from 32,700, 12,253 and 408 mm give 16,554 mm about one time in twelve.
   - With a dim reference, a blend can look like a wall with one slipped frequency. tests/leaves.tests has a scene that's 650 mm out one time in ten. Refusing whenever weak readings disagree would catch it, but SPEC.md says to add frequencies then, so that isn't done.
 - **Is a fifth tone worth its shot?** SPEC.md asks for few shots, and also that leaves are noticed. A weak echo or reference takes a fifth tone, since without it blends are over ten times as common and far prisms pass for near walls. A strong one doesn't, so rule 2 fails for a prism beyond 120 m. Making 246 MHz a main tone would cost a strong echo five shots for four. In trials that took the wrong distances from 784 to 0 in 3 million far prisms with a slip, and from 721 to 15 in a million double slips.
-- **Can the device restart without the caller knowing?** README.md tells the caller to make a new Rangefinder. If they don't, references from before the restart can pass for fresh, and the distance is out by however much the electronics' delay changed. The clock doesn't always show a restart, so the cure would be a boot count in each sample.
 - **May a frequency that disagrees be left out?** SPEC.md adds frequencies when they disagree, which only helps if one can then go unaccepted. One is left out, if it alone explains the disagreement. Two are never left out, so that ends in a refusal at once.
 - **Should a leaf be seen through, or only noticed?** It's noticed, and the measurement is refused. Two surfaces are two candidates, and the driver can't know which one the surveyor means.
 - **What is the instrument?** SPEC.md gives no numbers. Its frequencies, range, noise and drift are this project's own choices, and README.md lists them.
@@ -19,6 +18,7 @@
 5. The laser is off after every outcome.
 6. A stale internal reference is measured again before it's used.
 7. No laser shot is spent once the answer is known.
+8. A reference from another start of the device than its echo's never contributes to a distance.
 
 ## Other rules
 - It takes five agreeing frequencies to outvote one, and none is left out if either of two could be the bad one.
@@ -27,4 +27,5 @@
 - A narrow range saves no shots. All 120 m are searched anyway, so that a leaf outside the range can't pass for a surface inside it.
 - The range is compared with the measured distance, so a surface at its very edge may be refused.
 - An echo with a strength under 100 isn't used. If that happens at any tone that's read, the measurement is refused. After the first tone, it may still take a shot for its reference, to tell `too_faint` from `leaf_in_beam`.
+- A restart between two tones doesn't end a measurement, since each echo is corrected by a reference from its own start.
 - A refusal isn't retried. The attenuation and any usable references are kept for the next measurement.

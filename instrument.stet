@@ -29,7 +29,8 @@ pub const full_scale = 4_095
 pub const max_noise = 10
 
 // The most steps that drift and stray light may put between the lags of two samples at one tone, if
-// they're taken within 30 s and 0.5 °C of each other. That's 0.4 mm at the finest tone.
+// they're taken in one start, within 30 s and 0.5 °C of each other. That's 0.4 mm at the finest
+// tone.
 pub const max_drift = turn / 400
 
 // Each step halves the light that reaches the detector.

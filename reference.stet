@@ -1,7 +1,8 @@
 // Corrects an echo against a sample of the internal path.
 //
 // The electronics add a delay of their own to every sample. It differs for each tone, and drifts
-// with time and temperature, so it only cancels between samples that were taken close together.
+// with time and temperature, so it only cancels between samples that were taken close together. A
+// restart can change it by any amount.
 
 part proofs/reference
 
@@ -24,7 +25,8 @@ pub fn is_usable(sample: Sample) -> Bool {
 
 // The reference may have been taken before the echo or after it.
 pub fn is_fresh(reference: Sample, echo: Sample) -> Bool {
-  (echo.time - reference.time).abs() <= max_age_ms
+  echo.starts == reference.starts
+    and (echo.time - reference.time).abs() <= max_age_ms
     and (Int(echo.millidegrees) - reference.millidegrees).abs() <= max_millidegrees_apart
 }
 

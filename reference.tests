@@ -28,6 +28,12 @@ test "a reference lasts for 30 seconds and half a degree, in either direction" {
   expect not is_fresh(reference, Sample { ..reference, millidegrees: i32(20_000 + sign * 501) })
 }
 
+test "a reference doesn't outlast its start, whichever way the count differs" {
+  reference = Sample { ..sample(0), starts: 7 }
+  expect is_fresh(reference, reference)
+  expect not is_fresh(reference, Sample { ..reference, starts: each(0, 6, 8) })
+}
+
 type Strength = u16 where 100 <= it < 4_095
 
 // The proof of `window` has no arcsine, so it takes this limit as given.

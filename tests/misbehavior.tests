@@ -74,6 +74,11 @@ test "a restart between an echo and the reference that's taken for it is refused
   expect instrument.simulator.shots == shots + 1
 }
 
+test "a restart between two tones doesn't spoil the measurement" {
+  var instrument = Tampered { simulator: Simulator([wall]), restarts_after: each(2, 4, 6) }
+  expect outcome(edit instrument) == "42000"
+}
+
 // Nothing provides the port here, so each answer is generated.
 test "the laser ends up off, whatever the instrument answers" (rounds: u8) {
   var driver = Rangefinder()
