@@ -208,6 +208,19 @@ test "a prism on a far hill doesn't pass for a wall 41 m away" {
   expect rig.measure() fails :disagreement
 }
 
+test "a bright prism on a far hill doesn't either" {
+  var rig = Rig([wall(4_760_000, reflectance: 2_500.0)], seed: each(0..200))
+  expect rig.measure() fails _
+}
+
+test "a slip doesn't bring a far prism into range, and is still outvoted for a wall" {
+  var rig = Rig([wall(868_526, reflectance: 300.0)], seed: each(0..200))
+  rig.simulator.slips[:mhz_1] = 62_700
+  expect rig.measure() fails _
+  rig.simulator.scene = [wall(42_000)]
+  expect is_near(rig.measure(), 42_000, 5)
+}
+
 test "a leaf is noticed, however it compares with the wall" {
   target = wall(42_000)
   var rig = Rig([target, leaf(each(3_000, 30_000, 41_000, 41_900), target, each(0.2, 1.0, 5.0))])

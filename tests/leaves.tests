@@ -101,6 +101,13 @@ test "leaves that mimic a faint wall don't give a blend" {
   }
 }
 
+// With 246 MHz left out, this one looks like a lone faint wall at 16,554 mm.
+test "faint leaves that mimic a wall at five tones don't give a blend" {
+  var rig = Rig([], seed: each(0..500))
+  scene = [glowing(32_700, 106.0), glowing(12_253, 29.0), glowing(408, 83.0)]
+  expect not gives_blend(edit rig, scene)
+}
+
 // These gave distances 42 mm and 12 m from any real surface.
 test "a dim reference doesn't let a leaf blend with a bright wall" {
   (internal, scene): (u16, List<Surface>) = match each(0..2) {
