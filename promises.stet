@@ -28,14 +28,20 @@ spec fn is_accurate(answer: Int) -> Bool {
   }
 }
 
-// The four main tones were read, and at least one more if any reading was weak.
+// The five main tones were read, and at least one more if any reading was weak.
 spec fn has_read_enough() -> Bool {
   (every tone: Tone { not is_main(tone) or reference.window(tone) returned _ })
     and (are_all_strong() or any reference.window(tone, _, _) returned _ { not is_main(tone) })
 }
 
 // They're written out, so that a change to the table of tones can't change the promise.
-spec fn is_main(tone: Tone) -> Bool { tone is :mhz_1 | :mhz_10 | :mhz_84 | :mhz_678 }
+spec fn is_main(tone: Tone) -> Bool { tone is :mhz_1 | :mhz_10 | :mhz_84 | :mhz_246 | :mhz_678 }
+
+// The distance was settled by at least five accepted readings, or six if any reading was weak.
+spec fn has_accepted_enough() -> Bool {
+  last verdict.judge(_) returned :settled(fix)
+    and fix.accepted.count(window => window is not none) >= if are_all_strong() { 5 } else { 6 }
+}
 
 spec fn are_all_strong() -> Bool {
   every reference.window(_, echo, internal) returned _ {

@@ -55,8 +55,11 @@ pub fn Rangefinder.measure(edit self, range: Range = Range {}) -> Millimeters fa
   // The same holds from the samples on, for a surface that isn't at a whole millimeter.
   claim if succeeds { is_accurate(result) }
 
-  // **The tones** behind a distance are the four main ones, and a fifth if any reading was weak.
+  // **The tones** behind a distance are the five main ones, and a sixth if any reading was weak.
   claim if succeeds { has_read_enough() }
+
+  // That many are still accepted if one is outvoted.
+  claim if succeeds { has_accepted_enough() }
 
   // **No two echoes** behind a distance differ in brightness by more than the noise allows.
   claim if succeeds {
@@ -151,7 +154,7 @@ pub fn Rangefinder.measure(edit self, range: Range = Range {}) -> Millimeters fa
 unique type Laser {} cleanup Instrument.laser_off()
 
 fn Rangefinder.find_distance(edit self) -> Position fails Refusal {
-  claim if succeeds { is_accurate(result) and has_read_enough() }
+  claim if succeeds { is_accurate(result) and has_read_enough() and has_accepted_enough() }
   claim if fails reason { is_true_reason(reason) }
   claim keeps_new_references(@references)
 

@@ -1,5 +1,5 @@
 // Looks for something that passes for a lone wall in range, and isn't one.
-import ../helpers { Rig, glowing, wall }
+import ../helpers { Rig, glowing, is_near, wall }
 import ../instrument { Tone }
 
 type Inside = Int where 0 <= it <= 100_000
@@ -8,13 +8,16 @@ type Inside = Int where 0 <= it <= 100_000
 type Weak = u16 where 160 <= it <= 490
 type Usable = u16 where 160 <= it <= 4_000
 
-// Returns a rig whose scene is a perfect wall at the main tones, and half a turn out at the others.
+// This stays strong at the finest tone.
+type Strong = u16 where 750 <= it <= 4_000
+
+// Returns a rig whose scene is a perfect wall at these tones, and half a turn out at the others.
 // It stands for any set of surfaces whose echoes happen to add up that way.
-fn mimic(distance: Int, echo: u16, internal: u16, seed: Int) -> Rig {
+fn mimic(tones: [Tone], distance: Int, echo: u16, internal: u16, seed: Int) -> Rig {
   var rig = Rig([glowing(distance, F64(echo))], seed)
   rig.simulator.internal_strength = internal
   for tone in Tone.all {
-    if not tone.is_main { rig.simulator.slips[tone] = 32_768 }
+    if not tones.has(tone) { rig.simulator.slips[tone] = 32_768 }
   }
 
   rig
@@ -27,8 +30,25 @@ test "what's only a wall at the main tones is refused, if the echo or the refere
   seed: u16,
 ) {
   (echo, internal) = each((weak, other), (other, weak))
-  var rig = mimic(distance, echo, internal, seed)
+  var rig = mimic(Tone.all.filter(tone => tone.is_main), distance, echo, internal, seed)
   expect rig.measure() fails _
+}
+
+test "no four tones are enough for a distance, and no five if a sample is weak" (
+  distance: Inside,
+  weak: Weak,
+  strong: Strong,
+  seed: u16,
+) {
+  for (count, echo, internal) in [(4, strong, strong), (5, weak, strong), (5, strong, weak)] {
+    for choice in 0..1 << Tone.all.size {
+      tones = Tone.all.filter(tone => (choice >> Int(tone)) & 1 == 1)
+      if tones.size != count { continue }
+      var rig = mimic(tones, distance, echo, internal, seed)
+      found = rig.measure() catch _ { continue }
+      expect not is_near(found, distance, 25)
+    }
+  }
 }
 
 // A false distance shows up along 100 m at a time, so these steps can't miss one.
