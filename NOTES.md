@@ -3,22 +3,21 @@
 ## Open questions
 - **Rule 3 isn't kept in full. Is what's left acceptable?** It's still the aim, and README.md has the rates.
   - Two faint surfaces 20 mm apart differ from one wall between them by less than the noise, at every tone, so no driver could refuse them and still measure that wall. "One real surface" is taken to mean within 25 mm of one, as in rule 2.
-  - Several leaves and a faint wall can look like one surface at five tones. Echoes of strength 106, 29 and 83 from 32,700, 12,253 and 408 mm give 16,554 mm about one time in twelve.
   - With a dim reference, a blend can look like a wall with one slipped frequency. tests/leaves.tests has a scene that's 650 mm out one time in ten. Refusing whenever weak readings disagree would catch it, but SPEC.md says to add frequencies then, so that isn't done.
-- **Is a fifth tone worth its shot?** SPEC.md asks for few shots, and also that leaves are noticed. A weak echo or reference takes a fifth tone, since without it blends are over ten times as common and far prisms pass for near walls. A strong one doesn't, so rule 2 fails for a prism beyond 120 m. Making 246 MHz a main tone would cost a strong echo five shots for four. In trials that took the wrong distances from 784 to 0 in 3 million far prisms with a slip, and from 721 to 15 in a million double slips.
 - **May a frequency that disagrees be left out?** SPEC.md adds frequencies when they disagree, which only helps if one can then go unaccepted. One is left out, if it alone explains the disagreement. Two are never left out, so that ends in a refusal at once.
 - **Should a leaf be seen through, or only noticed?** It's noticed, and the measurement is refused. Two surfaces are two candidates, and the driver can't know which one the surveyor means.
 - **What is the instrument?** SPEC.md gives no numbers. Its frequencies, range, noise and drift are this project's own choices, and README.md lists them.
 
 ## Rules that must always hold
 1. I get a distance only when exactly one candidate in range agrees with every accepted frequency.
-2. One bad frequency never gives me a distance that's over 25 mm from the truth. The second open question says where the driver falls short of this.
+2. For a lone surface within 120 m, one bad frequency never gives me a distance that's over 25 mm from the truth.
 3. When a leaf shares the beam, I get a refusal or one real surface, and not a blend of the leaf and the wall. The first open question says where the driver falls short of this.
 4. A saturated sample never contributes to a distance.
 5. The laser is off after every outcome.
 6. A stale internal reference is measured again before it's used.
 7. No laser shot is spent once the answer is known.
 8. A reference from another start of the device than its echo's never contributes to a distance.
+9. No distance rests on fewer than five frequencies.
 
 ## Other rules
 - It takes five agreeing frequencies to outvote one, and none is left out if either of two could be the bad one.

@@ -5,16 +5,16 @@ pub module
 // The frequencies that the beam can flicker at, from coarse to fine. A period is the distance in
 // millimeters that delays the echo by one whole turn, which is half a wavelength.
 //
-// The main periods come from a search for three things, which tests check. Any three of them settle
-// a clear echo. A strong echo from beyond the range doesn't pass for a nearer one, short of 4.7 km.
-// And there's no gap between two surfaces at which their blend looks like one surface at all four.
+// The main tones do three things, which tests check. They settle a clear echo with one to spare. A
+// strong echo from kilometers beyond the range doesn't pass for a nearer one. And there's no gap
+// between two surfaces at which their blend looks like one surface at all five.
 pub table Tone | period: Int | is_main: Bool {
   mhz_1        | 121_000     | true
   mhz_4        | 42_000      | false
   mhz_10       | 14_700      | true
   mhz_27       | 5_600       | false
   mhz_84       | 1_780       | true
-  mhz_246      | 610         | false
+  mhz_246      | 610         | true
   mhz_678      | 221         | true
   mhz_920      | 163         | false
 }

@@ -154,7 +154,10 @@ pub fn Rangefinder.measure(edit self, range: Range = Range {}) -> Millimeters fa
 unique type Laser {} cleanup Instrument.laser_off()
 
 fn Rangefinder.find_distance(edit self) -> Position fails Refusal {
-  claim if succeeds { is_accurate(result) and has_read_enough() and has_accepted_enough() }
+  claim if succeeds {
+    is_accurate(result) and has_read_enough() and has_accepted_enough()
+  }
+
   claim if fails reason { is_true_reason(reason) }
   claim keeps_new_references(@references)
 
@@ -187,15 +190,23 @@ fn Rangefinder.find_distance(edit self) -> Position fails Refusal {
   }
 }
 
-// Four weak readings' windows are wide enough to agree on a blend, or on a surface kilometers away.
-// In random scenes, no other tone did better than this one at exposing those.
-const fifth_tone = Tone.mhz_27
+// Five weak readings' windows are wide enough to agree on a blend, or on a surface kilometers away.
+// This tone fills a gap between the main ones.
+const sixth_tone = Tone.mhz_27
 
 // Returns a tone that has to be read before any distance is believed. That's each main tone, and
 // then all the others if there's a hint of a leaf, since any of them may show it. With no hint, a
-// weak echo or reference still takes the fifth.
+// weak echo or reference still takes the sixth.
 fn required_tone(windows: Windows, seen: Seen) -> Tone? {
   claim if result is some(tone) { windows[Int(tone)] is none }
+  claim if result is none {
+    every tone: Tone { not is_main(tone) or windows[Int(tone)] is not none }
+  }
+
+  claim if result is none and seen.has_weak_sample {
+    windows[Int(sixth_tone)] is not none
+      and (has_candidate(windows) or every tone: Tone { windows[Int(tone)] is not none })
+  }
 
   for slot, tone in Tone.all {
     if tone.is_main and windows[slot] is none { return tone }
@@ -203,7 +214,7 @@ fn required_tone(windows: Windows, seen: Seen) -> Tone? {
 
   may_be_leaf = seen.likely is none or seen.has_weak_sample and not has_candidate(windows)
   if may_be_leaf { return nearest_unread(windows, slot_count - 1) }
-  if seen.has_weak_sample and windows[Int(fifth_tone)] is none { fifth_tone } else { none }
+  if seen.has_weak_sample and windows[Int(sixth_tone)] is none { sixth_tone } else { none }
 }
 
 // Returns the unread tone that can best stand in for the one in the slot. A tie goes to the finer.

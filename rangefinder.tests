@@ -10,11 +10,24 @@ test "a clear wall is measured to within a millimeter" (distance: Inside, seed: 
   expect is_near(rig.measure(), distance, 1)
 }
 
-test "a wall takes eight shots at first, and four while the references last" {
+test "a wall takes ten shots at first, and five while the references last" {
   var rig = Rig([wall(42_000)])
-  expect is_near(rig.measure(), 42_000, 1) and rig.last_shots == 8
+  expect is_near(rig.measure(), 42_000, 1) and rig.last_shots == 10
   rig.simulator.wait(29s)
-  expect is_near(rig.measure(), 42_000, 1) and rig.last_shots == 4
+  expect is_near(rig.measure(), 42_000, 1) and rig.last_shots == 5
+}
+
+test "a weak echo takes twelve shots at first, and six while the references last" {
+  var rig = Rig([glowing(95_000, 400.0)], seed: each(0..20))
+  expect is_near(rig.measure(), 95_000, 2) and rig.last_shots == 12
+  expect is_near(rig.measure(), 95_000, 2) and rig.last_shots == 6
+}
+
+test "a weak reference does too" {
+  var rig = Rig([wall(42_000)], seed: each(0..20))
+  rig.simulator.internal_strength = 500
+  expect is_near(rig.measure(), 42_000, 1) and rig.last_shots == 12
+  expect is_near(rig.measure(), 42_000, 1) and rig.last_shots == 6
 }
 
 test "a stale reference is measured again, and the new one is kept" {
@@ -27,17 +40,16 @@ test "a stale reference is measured again, and the new one is kept" {
     else => rig.simulator.millidegrees -= 30_000
   }
 
-  expect is_near(rig.measure(), 42_000, 1) and rig.last_shots == 8
-  expect is_near(rig.measure(), 42_000, 1) and rig.last_shots == 4
+  expect is_near(rig.measure(), 42_000, 1) and rig.last_shots == 10
+  expect is_near(rig.measure(), 42_000, 1) and rig.last_shots == 5
 }
 
 test "a restart makes every reference stale, though the clock and the thermometer don't show it" {
   var rig = Rig([wall(42_000)])
   _ = rig.measure()
-  shots = rig.last_shots
   rig.simulator.restart(60.0)
-  expect is_near(rig.measure(), 42_000, 1) and rig.last_shots == shots
-  expect is_near(rig.measure(), 42_000, 1) and rig.last_shots == shots / 2
+  expect is_near(rig.measure(), 42_000, 1) and rig.last_shots == 10
+  expect is_near(rig.measure(), 42_000, 1) and rig.last_shots == 5
 }
 
 type Event = sight | sleep(u16) | restart(i16)
@@ -61,7 +73,7 @@ test "a reference that's stale as soon as it's taken isn't used" {
 
   // It's kept, since it's fresh for the next echo if the temperature holds.
   rig.simulator.millidegrees_per_shot = 0
-  expect is_near(rig.measure(), 42_000, 1) and rig.last_shots == 7
+  expect is_near(rig.measure(), 42_000, 1) and rig.last_shots == 9
 }
 
 test "a saturated or dark reference is refused, and isn't kept" {
@@ -69,7 +81,7 @@ test "a saturated or dark reference is refused, and isn't kept" {
   rig.simulator.internal_strength = each(u16(0), 80, 4_200)
   expect rig.measure() fails :bad_reference
   rig.simulator.internal_strength = 3_000
-  expect is_near(rig.measure(), 42_000, 1) and rig.last_shots == 8
+  expect is_near(rig.measure(), 42_000, 1) and rig.last_shots == 10
 }
 
 test "the sky is refused after one shot" {
@@ -110,12 +122,12 @@ test "the default range is from 0 to 100 m" {
 test "an echo that's only too faint at the finest main tone is refused as faint" {
   var rig = Rig([glowing(42_000, 115.0)])
   expect rig.measure() fails :too_faint
-  expect rig.last_shots == 8
+  expect rig.last_shots == 10
 }
 
 test "a fault at any shot is reported, and the next measurement works" {
   var rig = Rig([wall(42_000)])
-  rig.simulator.breaks_after = each(0..8)
+  rig.simulator.breaks_after = each(0..10)
   expect rig.measure() fails :instrument_fault
   rig.simulator.breaks_after = none
   expect is_near(rig.measure(), 42_000, 1)
@@ -158,12 +170,17 @@ test "a frequency that slips is outvoted by added ones" (distance: Inside, slip:
 }
 
 test "a slip too small to notice can move a wall out of range" {
-  var rig = Rig([wall(99_992, reflectance: 1.5)], 3_000)
-  rig.simulator.slips[:mhz_678] = 2_728  // This is 9 mm.
+  var rig = Rig([wall(99_998, reflectance: 1.5)], 3_000)
+  rig.simulator.slips[:mhz_678] = 1_500  // This is 5 mm.
   expect rig.measure() fails :too_far
+
+  // One of 9 mm is noticed, and outvoted.
+  rig.simulator.scene = [wall(99_992, reflectance: 1.5)]
+  rig.simulator.slips[:mhz_678] = 2_728
+  expect is_near(rig.measure(), 99_992, 1)
 }
 
-test "a slip takes two more tones to outvote" {
+test "a slip takes one more tone to outvote" {
   var rig = Rig([wall(42_000)])
   rig.simulator.slips[:mhz_1] = 20_000
   _ = rig.measure()
@@ -176,7 +193,7 @@ test "two slips are refused" {
   expect rig.measure() fails :disagreement
 }
 
-test "the last main tone isn't read if no two of the first three agree" {
+test "the last main tones aren't read if no two of the first three agree" {
   var rig = Rig([wall(42_000)])
   rig.simulator.slips = Map.of_pairs([(Tone.mhz_10, u16(21_000)), (Tone.mhz_84, u16(33_000))])
   expect rig.measure() fails :disagreement
@@ -186,12 +203,13 @@ test "the last main tone isn't read if no two of the first three agree" {
 test "frequencies are added when a faint echo and a dim reference leave doubt" {
   var rig = Rig([glowing(95_000, 250.0)], seed: each(0..20))
   _ = rig.measure()
-  expect is_near(rig.measure(), 95_000, 2) and rig.last_shots == 5
+  expect is_near(rig.measure(), 95_000, 2) and rig.last_shots == 6
 
+  rig.simulator.scene = [glowing(95_000, 180.0)]
   rig.simulator.internal_strength = 200
   rig.simulator.wait(1m)
   _ = rig.measure()
-  expect is_near(rig.measure(), 95_000, 2) and rig.last_shots > 5
+  expect is_near(rig.measure(), 95_000, 2) and rig.last_shots > 6
 }
 
 test "a prism beyond the search doesn't pass for a nearer surface" {
@@ -202,7 +220,7 @@ test "a prism beyond the search doesn't pass for a nearer surface" {
   }
 }
 
-// The four main tones nearly repeat after 4,718,791 mm.
+// Four of the main tones nearly repeat after 4,718,791 mm.
 test "a prism on a far hill doesn't pass for a wall 41 m away" {
   var rig = Rig([wall(4_760_000, reflectance: each(900.0, 1_500.0))], seed: each(0..50))
   expect rig.measure() fails :disagreement
@@ -263,6 +281,11 @@ test "no gap between a faint wall and a leaf gives a distance between them" {
 test "two fine tones that differ by less than the others can tell leave it ambiguous" {
   var rig = Rig([wall(95_000, reflectance: 0.25)])
   rig.simulator.slips[:mhz_678] = 3_000  // This is 10 mm.
+  expect is_near(rig.measure(), 95_007, 1) and rig.last_shots == 12
+
+  // A hint of a leaf has the finest tone read too.
+  rig.simulator.scene.push(glowing(95_000 - 7_350, 8.0))
+  rig.simulator.wait(1m)
   expect rig.measure() fails :ambiguous
   expect rig.last_shots == 16
 }

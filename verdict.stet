@@ -62,6 +62,11 @@ pub fn judge(windows: Windows) -> Verdict {
   claim if result is :settled(fix) { is_near_truth(fix.millimeters, windows) }
   claim (result is :contradictory) == are_two_wrong(windows)
 
+  // A reading is only outvoted if they disagree, and then by at least five others.
+  claim if result is :settled(fix) and fix.accepted != windows {
+    not has_candidate(windows) and fix.accepted.count(window => window is not none) >= 5
+  }
+
   match candidates(windows) {
     :one(candidate) => confirm(windows, candidate)
     :several => :doubtful(0)

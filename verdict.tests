@@ -1,7 +1,8 @@
 import ./instrument { Tone }
 import ./unwrap { Window }
 
-const main_tones: List<Tone> = [:mhz_1, :mhz_10, :mhz_84, :mhz_678]
+const main_tones: List<Tone> = [:mhz_1, :mhz_10, :mhz_84, :mhz_246, :mhz_678]
+const four_tones: List<Tone> = [:mhz_1, :mhz_10, :mhz_84, :mhz_678]
 
 // A window about as wide as a clear echo's, centered on the distance.
 fn window_at(tone: Tone, distance: Int) -> Window {
@@ -21,13 +22,13 @@ fn answer(windows: Windows) -> Int? {
 
 type Inside = Int where 10 <= it <= 100_000
 
-test "the four main tones settle any distance" (distance: Inside) {
-  expect answer(read_at(main_tones, distance)) == distance
+test "the five main tones settle any distance, and so can four" (distance: Inside) {
+  expect answer(read_at(each(main_tones, four_tones), distance)) == distance
 }
 
-test "no three of them do, though they have only one candidate" {
-  missing = each(main_tones)
-  windows = read_at(main_tones.filter(tone => tone != missing), 42_000)
+test "no three of those four do, though they have only one candidate" {
+  missing = each(four_tones)
+  windows = read_at(four_tones.filter(tone => tone != missing), 42_000)
   expect candidates(windows) is :one(_)
   expect judge(windows) is :doubtful(_)
 }
@@ -46,6 +47,13 @@ test "a bad reading is set aside once the others can stand without it" {
 test "a bad reading among the main tones alone leaves the distance in doubt" {
   bad = each(main_tones)
   var windows = read_at(main_tones, 42_000)
+  windows[Int(bad)] = window_at(bad, 42_000 + bad.period * each(1..20) / 20)
+  expect judge(windows) is :doubtful(_)
+}
+
+test "so does one among four, unless it's very little out" {
+  bad = each(four_tones)
+  var windows = read_at(four_tones, 42_000)
   error = bad.period * each(1..20) / 20
   windows[Int(bad)] = window_at(bad, 42_000 + error)
   if error == 11 {
@@ -75,7 +83,7 @@ test "several candidates leave the distance in doubt" {
 }
 
 test "four readings don't outvote a fifth" {
-  var windows = read_at(main_tones, 42_000)
+  var windows = read_at(four_tones, 42_000)
   windows[Int(Tone.mhz_4)] = window_at(:mhz_4, 50_000)
   expect judge(windows) == :doubtful(Int(Tone.mhz_4))
 }

@@ -4,12 +4,12 @@ test "the survey prints each distance or refusal" {
   var stdout = FakeStdout.new()
   with Console = edit stdout { main() }
   expect stdout.out.utf8_lossy() == """
-    The temple wall                 8 shots  42137 mm
-    Again                           4 shots  42137 mm
+    The temple wall                10 shots  42137 mm
+    Again                           5 shots  42137 mm
     A leaf's edge in the beam       2 shots  refused: a leaf or some other surface shares the beam
-    The leaf hides the wall         5 shots  refused: the surface is nearer than the range allows
-    One frequency slips             9 shots  42137 mm
-    After lunch, in the sun         8 shots  42137 mm
+    The leaf hides the wall         6 shots  refused: the surface is nearer than the range allows
+    One frequency slips             8 shots  42137 mm
+    After lunch, in the sun        10 shots  42137 mm
     A gap in the canopy              1 shot  refused: the echo is too faint
 
     """

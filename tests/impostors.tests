@@ -40,22 +40,25 @@ test "no four tones are enough for a distance, and no five if a sample is weak" 
   strong: Strong,
   seed: u16,
 ) {
+  var believed = List<List<Tone>>()
   for (count, echo, internal) in [(4, strong, strong), (5, weak, strong), (5, strong, weak)] {
     for choice in 0..1 << Tone.all.size {
       tones = Tone.all.filter(tone => (choice >> Int(tone)) & 1 == 1)
       if tones.size != count { continue }
       var rig = mimic(tones, distance, echo, internal, seed)
       found = rig.measure() catch _ { continue }
-      expect not is_near(found, distance, 25)
+      if is_near(found, distance, 25) { believed.push(tones) }
     }
   }
+
+  expect believed == []
 }
 
 // A false distance shows up along 100 m at a time, so these steps can't miss one.
 test "no prism beyond the search gives a distance, however far its echo carries" {
   var rig = Rig([]), believed = List<Int>()
   rig.simulator.internal_strength = each(u16(150), 3_000)
-  reflectance = each(500.0, 1_000.0, 1_500.0)
+  reflectance = each(500.0, 1_000.0, 1_500.0, 2_500.0)
   for distance in 120_100..9_000_000 by 997 {
     rig.simulator.scene = [wall(distance, reflectance)]
     _ = rig.measure() catch _ { continue }
@@ -65,9 +68,9 @@ test "no prism beyond the search gives a distance, however far its echo carries"
   expect believed == []
 }
 
-test "the main tones alone refuse a strong echo from beyond the search, short of 4.7 km" {
+test "the main tones alone refuse a strong echo from beyond the search, out to 9 km" {
   var rig = Rig([])
-  for distance in 120_100..4_700_000 by 997 {
+  for distance in 120_100..9_000_000 by 997 {
     rig.simulator.scene = [glowing(distance, 700.0)]
     expect rig.measure() fails _
   }

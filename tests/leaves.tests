@@ -17,12 +17,12 @@ test "equal surfaces 30 mm apart are noticed" {
   scene = [Surface { millimeters: 80_000.0, share }, Surface { millimeters: 79_970.0, share }]
   var rig = Rig(scene, seed: each(0..20))
   expect rig.measure() fails :leaf_in_beam
-  expect rig.last_shots <= 10  // The finest tone is added first, since it shows a close leaf best.
+  expect rig.last_shots <= 12  // The finest tone is added first, since it shows a close leaf best.
 }
 
 // A fainter wall is left out, since its wide windows call for more tones with or without a hint.
 test "noise alone hardly ever passes for a hint of a leaf" {
-  (strength, shots) = each((300.0, 10), (3_000.0, 8))
+  (strength, shots) = each((300.0, 12), (3_000.0, 10))
   var rig = Rig([glowing(42_000, strength)]), longer = 0
   for _ in 0..1_000 {
     rig.simulator.wait(1m)
@@ -92,7 +92,7 @@ test "a weak echo has every tone read before one is outvoted" {
   expect is_near(rig.measure(), 42_000, 1) and rig.last_shots == shots
 }
 
-// At the four main tones, this scene looks like a lone faint wall at 48,854 mm.
+// At four of the main tones, this scene looks like a lone faint wall at 48,854 mm.
 test "leaves that mimic a faint wall don't give a blend" {
   scene = [glowing(64_777, 204.0), glowing(33_149, 148.0), glowing(28_856, 62.0)]
   for seed in 0..500 {

@@ -51,7 +51,7 @@ test "what a saturated sample says makes no difference" (strength: Saturated, la
   simulator = Simulator([Surface { millimeters: F64(at) }])
   var honest = Tampered { simulator }, lying = Tampered { simulator, saturated: (strength, lag) }
   expect outcome(edit lying) == outcome(edit honest)
-  expect lying.simulator.shots == honest.simulator.shots > 8
+  expect lying.simulator.shots == honest.simulator.shots > 10
 }
 
 const wall = Surface { millimeters: 42_000.0 }
@@ -68,14 +68,14 @@ test "a leaf that blows in or out partway through is noticed" {
 }
 
 test "a restart between an echo and the reference that's taken for it is refused as drifting" {
-  shots = each(1, 3, 5, 7)
+  shots = each(1, 3, 5, 7, 9)
   var instrument = Tampered { simulator: Simulator([wall]), restarts_after: shots }
   expect outcome(edit instrument) == "drifting"
   expect instrument.simulator.shots == shots + 1
 }
 
 test "a restart between two tones doesn't spoil the measurement" {
-  var instrument = Tampered { simulator: Simulator([wall]), restarts_after: each(2, 4, 6) }
+  var instrument = Tampered { simulator: Simulator([wall]), restarts_after: each(2, 4, 6, 8) }
   expect outcome(edit instrument) == "42000"
 }
 
