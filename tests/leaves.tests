@@ -1,7 +1,7 @@
 // Looks for a distance that's a blend of the surfaces in the beam. It's hardest to notice a leaf
 // when the echo is faint, so most of these scenes are.
 import random
-import ../helpers { Rig, glowing, is_near }
+import ../helpers { Rig, glowing, is_near, wall }
 import ../instrument { Tone }
 import ../simulator { Surface }
 
@@ -69,11 +69,11 @@ test "two or three leaves anywhere in the beam don't blend with the wall" {
   var rig = Rig([]), rng = random.new(1)
   leaves = each(2, 3)
   for _ in 0..50_000 {
-    wall = rng.between(500, 99_990)
+    distance = rng.between(500, 99_990)
     strength = 100.0 * 4.0.pow(rng.float())
-    var scene: List<Surface> = [glowing(wall, strength)]
+    var scene: List<Surface> = [glowing(distance, strength)]
     for _ in 0..leaves {
-      scene.push(glowing(rng.below(wall), strength * 0.03 * 100.0.pow(rng.float())))
+      scene.push(glowing(rng.below(distance), strength * 0.03 * 100.0.pow(rng.float())))
     }
 
     expect not gives_blend(edit rig, scene)
@@ -125,15 +125,24 @@ test "a dim reference doesn't let a leaf blend with a bright wall" {
   expect blends == 0
 }
 
-// This is an open question in NOTES.md. Within a dim reference's noise, the scene looks like a wall
-// at 95,076 mm whose 84 MHz tone has slipped, so only refusing every slip could tell them apart.
-test "a blend that mimics a slip takes a dim reference, and all eight tones" {
-  scene = [glowing(95_726, 13_949.0), glowing(94_426, 13_996.0), glowing(28_181, 3_658.0)]
+// Within a dim reference's noise, this looks like a wall at 95,076 mm whose 84 MHz tone has
+// slipped.
+fn slip_mimic() -> List<Surface> {
+  [glowing(95_726, 13_949.0), glowing(94_426, 13_996.0), glowing(28_181, 3_658.0)]
+}
+
+test "leaves that mimic a slip don't give a blend" {
+  scene = slip_mimic()
   var rig = Rig([])
-  internal = each(u16(135), 256, 3_000)
-  rig.simulator.internal_strength = internal
+  rig.simulator.internal_strength = each(u16(135), 150, 256, 360, 3_000)
   for _ in 0..5_000 {
     rig.simulator.wait(1m)
-    expect not gives_blend(edit rig, scene) or internal == 135 and rig.last_shots >= 16
+    expect not gives_blend(edit rig, scene)
   }
+}
+
+test "an internal path of strength 150 is refused, with leaves or without" {
+  var rig = Rig(each(slip_mimic(), [wall(42_000)]), seed: each(0..20))
+  rig.simulator.internal_strength = 150
+  expect rig.measure() fails :bad_reference
 }
