@@ -69,7 +69,7 @@ spec fn is_true_reason(reason: Refusal) -> Bool {
       and every tone: Tone { windows[Int(tone)] is not none }
     :bad_reference => last Instrument.shoot(_, beam) returned :sample(internal)
       and beam == :internal
-      and not (100 <= internal.strength < 4_095)
+      and not (256 <= internal.strength < 4_095)
     :drifting => last Instrument.shoot(tone, beam) returned :sample(internal)
       and beam == :internal
       and last Attenuator.catch_echo(_, echo_tone) returned echo
@@ -143,7 +143,7 @@ spec fn needs_reference(tone: Tone, kept: reference.Usable?) -> Bool {
 
 spec fn keeps_new_references(references: [reference.Usable?; slot_count]) -> Bool {
   every Instrument.shoot(tone, beam) returned answer {
-    if beam is :internal and answer is :sample(internal) and 100 <= internal.strength < 4_095 {
+    if beam is :internal and answer is :sample(internal) and 256 <= internal.strength < 4_095 {
       references[Int(tone)] == internal
     }
   }

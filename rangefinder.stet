@@ -115,7 +115,7 @@ pub fn Rangefinder.measure(edit self, range: Range = Range {}) -> Millimeters fa
   // **Every reading** comes from an unsaturated echo at its own tone, and a fresh reference.
   claim before reference.window(_, echo, internal) {
     echo.strength < 4_095
-      and internal.strength < 4_095
+      and 256 <= internal.strength < 4_095
       and echo.starts == internal.starts
       and (echo.time - internal.time).abs() <= 30_000
       and (Int(echo.millidegrees) - internal.millidegrees).abs() <= 500
@@ -138,8 +138,11 @@ pub fn Rangefinder.measure(edit self, range: Range = Range {}) -> Millimeters fa
         and Instrument.shoot(tone, :internal) returned :sample(kept)
   }
 
-  // Each usable reference is kept, so that the next measurement needn't take it again.
+  // Each usable reference is kept, so that the next measurement needn't take it again. No other is.
   claim keeps_new_references(@references)
+  claim every tone: Tone {
+    if @references[Int(tone)] is some(kept) { 256 <= kept.strength < 4_095 }
+  }
 
   _laser = Laser {}
   if Instrument.laser_on() is :fault { fail :instrument_fault }

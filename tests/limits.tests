@@ -45,3 +45,36 @@ test "a clear wall is measured to 5 mm at the limits of noise, drift and gain" (
     expect (F64(found) - millimeters).abs() <= 5.0
   }
 }
+
+// A wall at 42,000 mm, seen with no noise and with the same sensitivity at every tone.
+type Exact { echo: u16, internal: u16, shots: Int = 0 }
+
+Exact is Instrument {
+  fn laser_on(self) -> Instrument.laser_on { :ready }
+
+  fn laser_off(self) {}
+
+  fn shoot(edit self, tone: Tone, beam: Beam) -> Instrument.shoot {
+    @shots += 1
+    lag = if beam is :internal { 0 } else { 42_000 * 65_536 / tone.period }
+    strength = if beam is :internal { @internal } else { @echo }
+    :sample(Sample { lag: u16.wrap(lag), strength, time: 0, millidegrees: 0 })
+  }
+}
+
+test "a reference is used from a strength of 256 until it saturates, and otherwise isn't kept" {
+  echo = each(u16(100), 1_000)
+  for internal in 0..=4_095 {
+    var driver = Rangefinder(), device = Exact { echo, internal: u16(internal) }
+    if 256 <= internal < 4_095 {
+      found = with Instrument = edit device { driver.measure() }
+      expect (found - 42_000).abs() <= 5
+    } else {
+      for _ in 0..2 {
+        with Instrument = edit device { expect driver.measure() fails :bad_reference }
+      }
+
+      expect device.shots == 4  // Each try takes one echo and its reference.
+    }
+  }
+}
