@@ -85,12 +85,7 @@ spec fn could_give_every_echo(truth: Int) -> Bool {
 }
 
 // The internal sample is this tone's, whether it was kept or is new, and is fresh for the echo.
-spec fn is_reference_for(
-  tone: Tone,
-  echo: Sample,
-  internal: Sample,
-  kept: reference.Usable?,
-) -> Bool {
+spec fn is_reference_for(tone: Tone, echo: Sample, internal: Sample, kept: Reference?) -> Bool {
   (kept == internal or Instrument.shoot(tone, :internal) returned :sample(internal))
     and not are_far_apart(echo, internal)
 }
@@ -132,7 +127,7 @@ spec fn is_between_tones() -> Bool {
 
 // The last shot was this tone's echo, and the reference that was kept is no good for it. An echo
 // that's too faint only gets one if an earlier echo could show that a leaf has canceled it.
-spec fn needs_reference(tone: Tone, kept: reference.Usable?) -> Bool {
+spec fn needs_reference(tone: Tone, kept: Reference?) -> Bool {
   last Instrument.shoot(last_tone, beam) returned :sample(echo)
     and last_tone == tone
     and beam is :outside(_)
@@ -141,7 +136,7 @@ spec fn needs_reference(tone: Tone, kept: reference.Usable?) -> Bool {
     and if kept is some(internal) { are_far_apart(echo, internal) }
 }
 
-spec fn keeps_new_references(references: [reference.Usable?; slot_count]) -> Bool {
+spec fn keeps_new_references(references: [Reference?; slot_count]) -> Bool {
   every Instrument.shoot(tone, beam) returned answer {
     if beam is :internal and answer is :sample(internal) and 256 <= internal.strength < 4_095 {
       references[Int(tone)] == internal

@@ -9,7 +9,7 @@ part promises, proofs/rangefinder
 import ./attenuator { Attenuator, good_strength, is_better_setting }
 import ./brightness { Brightness, Seen }
 import ./instrument { Instrument, Sample, Tone }
-import ./reference
+import ./reference { Reference }
 import ./refusal
 import ./unwrap { Position, Window, Windows, has_candidate, slot_count }
 import ./verdict
@@ -28,7 +28,7 @@ pub data Range { nearest: Millimeters = 0, farthest: Millimeters = max_range }
   where nearest <= farthest
 
 // What's kept between measurements to save shots. It belongs to one instrument.
-pub type Rangefinder { attenuator: Attenuator, references: [reference.Usable?; slot_count] }
+pub type Rangefinder { attenuator: Attenuator, references: [Reference?; slot_count] }
 
 pub fn Rangefinder.new() -> Rangefinder {
   Rangefinder { attenuator: Attenuator(), references: [none; slot_count] }
@@ -266,12 +266,11 @@ fn Rangefinder.read(edit self, tone: Tone, edit seen: Seen) -> Window fails Refu
   reference.window(tone, echo.sample, internal)
 }
 
-fn Rangefinder.fresh_reference(edit self, tone: Tone, echo: Sample) -> reference.Usable
-    fails Refusal {
+fn Rangefinder.fresh_reference(edit self, tone: Tone, echo: Sample) -> Reference fails Refusal {
   if @references[Int(tone)] is some(kept) and reference.is_fresh(kept, echo) { return kept }
 
   :sample(sample) = Instrument.shoot(tone, :internal) else fail :instrument_fault
-  if not reference.is_usable(sample) { fail :bad_reference }
+  if not reference.is_good_reference(sample) { fail :bad_reference }
   @references[Int(tone)] = sample
   if not reference.is_fresh(sample, echo) { fail :drifting }
   sample

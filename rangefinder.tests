@@ -18,7 +18,7 @@ test "a wall takes ten shots at first, and five while the references last" {
 }
 
 test "a weak echo takes twelve shots at first, and six while the references last" {
-  var rig = Rig([glowing(95_000, 400.0)], seed: each(0..20))
+  var rig = Rig([glowing(95_000, each(250.0, 400.0))], seed: each(0..20))
   expect is_near(rig.measure(), 95_000, 2) and rig.last_shots == 12
   expect is_near(rig.measure(), 95_000, 2) and rig.last_shots == 6
 }
@@ -78,10 +78,17 @@ test "a reference that's stale as soon as it's taken isn't used" {
 
 test "a saturated or dark reference is refused, and isn't kept" {
   var rig = Rig([wall(42_000)])
-  rig.simulator.internal_strength = each(u16(0), 80, 4_200)
+  rig.simulator.internal_strength = each(u16(0), 80, 245, 4_200)
   expect rig.measure() fails :bad_reference
   rig.simulator.internal_strength = 3_000
   expect is_near(rig.measure(), 42_000, 1) and rig.last_shots == 10
+}
+
+test "a reference that's only too faint at the finest main tone is refused" {
+  var rig = Rig([wall(42_000)])
+  rig.simulator.internal_strength = 300
+  expect rig.measure() fails :bad_reference
+  expect rig.last_shots == 10
 }
 
 test "the sky is refused after one shot" {
@@ -198,18 +205,6 @@ test "the last main tones aren't read if no two of the first three agree" {
   rig.simulator.slips = Map.of_pairs([(Tone.mhz_10, u16(21_000)), (Tone.mhz_84, u16(33_000))])
   expect rig.measure() fails :disagreement
   expect rig.last_shots == 6  // Three tones and their references.
-}
-
-test "frequencies are added when a faint echo and a dim reference leave doubt" {
-  var rig = Rig([glowing(95_000, 250.0)], seed: each(0..20))
-  _ = rig.measure()
-  expect is_near(rig.measure(), 95_000, 2) and rig.last_shots == 6
-
-  rig.simulator.scene = [glowing(95_000, 180.0)]
-  rig.simulator.internal_strength = 200
-  rig.simulator.wait(1m)
-  _ = rig.measure()
-  expect is_near(rig.measure(), 95_000, 2) and rig.last_shots > 6
 }
 
 test "a prism beyond the search doesn't pass for a nearer surface" {

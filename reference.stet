@@ -12,6 +12,10 @@ import ./unwrap { Window, allows }
 // Below this strength, noise alone could move the lag by more than a sixtieth of a turn.
 pub const min_strength = 100
 
+// An internal path that's fainter than this needs service. Its noise would widen every window,
+// however strong the echo, enough for leaves to pass for a wall with one slipped frequency.
+const min_reference_strength = 256
+
 const max_age_ms = 30_000
 const max_millidegrees_apart = 500
 
@@ -21,6 +25,13 @@ pub fn is_usable(sample: Sample) -> Bool {
   claim result == (min_strength <= sample.strength < full_scale)
 
   sample.strength >= min_strength and not sample.is_saturated()
+}
+
+// A sample of the internal path that's good enough to correct an echo with.
+pub type Reference = Sample where is_good_reference(it)
+
+pub fn is_good_reference(sample: Sample) -> Bool {
+  sample.strength >= min_reference_strength and not sample.is_saturated()
 }
 
 // The reference may have been taken before the echo or after it.

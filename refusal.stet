@@ -22,7 +22,7 @@ Refusal is Shown {
       :too_far => "the surface is farther than the range allows"
       :disagreement => "the frequencies disagree about the distance"
       :ambiguous => "the frequencies don't single out one distance"
-      :bad_reference => "the internal reference is saturated or too faint"
+      :bad_reference => "the internal reference is saturated or too faint, and needs service"
       :drifting => "the internal reference goes stale as soon as it's measured"
       :instrument_fault => "the instrument reported a fault"
     }

@@ -4,7 +4,7 @@ import ../instrument { Tone }
 
 type Inside = Int where 0 <= it <= 100_000
 
-// These stay weak at the coarsest tone, and usable at the finest.
+// These stay weak at the coarsest tone, and usable at the finest. A reference only does from 360.
 type Weak = u16 where 160 <= it <= 490
 type Usable = u16 where 160 <= it <= 4_000
 
@@ -57,7 +57,7 @@ test "no four tones are enough for a distance, and no five if a sample is weak" 
 // A false distance shows up along 100 m at a time, so these steps can't miss one.
 test "no prism beyond the search gives a distance, however far its echo carries" {
   var rig = Rig([]), believed = List<Int>()
-  rig.simulator.internal_strength = each(u16(150), 3_000)
+  rig.simulator.internal_strength = each(u16(150), 360, 3_000)
   reflectance = each(500.0, 1_000.0, 1_500.0, 2_500.0)
   for distance in 120_100..9_000_000 by 997 {
     rig.simulator.scene = [wall(distance, reflectance)]

@@ -116,7 +116,7 @@ test "a dim reference doesn't let a leaf blend with a bright wall" {
   }
 
   var rig = Rig([]), blends = 0
-  rig.simulator.internal_strength = internal
+  rig.simulator.internal_strength = each(internal, 360)  // The second is barely usable.
   for _ in 0..50_000 {
     rig.simulator.wait(1m)
     if gives_blend(edit rig, scene) { blends += 1 }

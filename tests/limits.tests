@@ -78,3 +78,9 @@ test "a reference is used from a strength of 256 until it saturates, and otherwi
     }
   }
 }
+
+test "frequencies are added when a faint echo and a dim reference leave doubt" {
+  var driver = Rangefinder(), device = Exact { echo: 100, internal: 256 }
+  found = with Instrument = edit device { driver.measure() }
+  expect (found - 42_000).abs() <= 2 and device.shots > 12
+}
