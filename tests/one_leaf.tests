@@ -1,6 +1,7 @@
 // Looks for a blend of one leaf and a wall, on an instrument that uses all the noise, drift and
 // gain that README.md allows to pass them off as a lone wall somewhere else.
 import math { tau }
+import random
 import rangefinder { Rangefinder }
 import ../instrument { Beam, Instrument, Sample, Tone }
 
@@ -101,4 +102,73 @@ test "noise doesn't hide one leaf in a barely usable echo" {
     pretended = scene.leaf + behind
     expect not gives_blend(Deceiver { scene, pretended, internal: 270.0, faintest: F64(faintest) })
   }
+}
+
+// Returns how much farther a pretended wall has to be to pass at this tone, which is 0 if it does.
+// The faintest samples can be turned by a fortieth, and the driver allows as much again.
+fn shortfall(pretended: F64, tone: Tone, truth: Wave) -> F64 {
+  period = F64(tone.period)
+  reach = period / 20.0 + 1.0
+  past = pretended - truth.turns * period + reach
+  phase = past - (past / period).floor() * period
+  if phase <= 2.0 * reach { 0.0 } else { period - phase }
+}
+
+// Tries a scene with this gap as each wall in range that could pass at all the main tones but one.
+fn can_blend(gap: F64, edit rng: random.Rng) -> Bool {
+  leaf = (120_000.0 - gap) * rng.float()
+  scene = Scene { leaf, wall: leaf + gap, ratio: 7.0.pow(2.0 * rng.float() - 1.0) }
+
+  // No noise can even out strengths that differ by half.
+  (least, most) = scene.extremes()
+  if least < most / 2.0 { return false }
+
+  echoes = Tone.all.map(tone => scene.echo(tone))
+  var pretended = 0.0
+  while pretended <= 100_000.0 {
+    var shortfalls = [0.0; 8], longest = 0.0, second = 0.0
+    for slot, tone in Tone.all {
+      shortfalls[slot] = shortfall(pretended, tone, echoes[slot])
+      if not tone.is_main { continue }
+      second = max(second, min(longest, shortfalls[slot]))
+      longest = max(longest, shortfalls[slot])
+    }
+
+    // A wall that passes at seven tones is rare and likely to work, so it gets most of the tries.
+    if second == 0.0 and scene.is_blend(pretended) {
+      passed = shortfalls.count(each => each == 0.0)
+      for _ in 0..if passed >= 7 { 20 } else if passed >= 5 { 1 } else { 0 } {
+        if gives_blend(faint_device(scene, pretended, edit rng)) { return true }
+      }
+    }
+
+    pretended += max(second, 8.0)
+  }
+
+  false
+}
+
+// Noise counts for most where a sample is barely usable, or barely strong.
+fn faint_device(scene: Scene, pretended: F64, edit rng: random.Rng) -> Deceiver {
+  (faintest, internal) = if rng.chance(0.7) { (92.0, 248.0) } else { (505.0, 505.0) }
+  Deceiver {
+    scene,
+    pretended,
+    faintest: faintest * 4.0.pow(rng.float().powi(3)),
+    internal: internal * 6.0.pow(rng.float().powi(3)),
+    falloff: if rng.chance(0.5) { 0.0 } else { 60.0 },
+  }
+}
+
+test "no gap between one leaf and a wall gives a blend, at the limits of noise, drift and gain" {
+  set_time_limit(120s)
+  var rng = random.new(1), blends = List<Int>()
+  for gap in 0..120_000 {
+    // Close surfaces only blend in a narrow band of gaps, so they're tried more often.
+    for _ in 0..if gap < 100 { 200 } else { 1 } {
+      if can_blend(F64(gap) + rng.float(), edit rng) { blends.push(gap) }
+    }
+  }
+
+  expect blends == []
 }
