@@ -27,7 +27,15 @@ pub data Seen {
   likely: Brightness? = unknown,
   // In a weak echo or reference, noise can hide a leaf that's bright enough to spoil a reading.
   has_weak_sample: Bool = false,
+  // The least and the most that the brightness could be at any one tone.
+  dimmest: Int = Int.max_value(),
+  brightest: Int = 0,
 }
+
+// Says whether the brightness could be a fifth less at one tone than at another, which takes a
+// barely usable echo. A leaf needs to hide that much to pass for a wall, at six tones or with one
+// outvoted. tests/one_leaf.tests searches for one that needs less.
+pub fn Seen.could_hide_leaf(self) -> Bool { @dimmest / 4 < @brightest / 5 }
 
 // A lone surface of this brightness could give these strengths, with 10 of noise on each and a gain
 // from 99% to 101%. The numbers are written out, so that the code's constants can't change them.

@@ -179,7 +179,7 @@ fn Rangefinder.find_distance(edit self) -> Position fails Refusal {
       continue
     }
 
-    match verdict.judge(windows) {
+    match verdict.judge(windows, may_outvote: not seen.could_hide_leaf()) {
       :settled(fix) => {
         proof is_accurate_if_near_truth(fix.millimeters, windows)
         return fix.millimeters
@@ -215,7 +215,9 @@ fn required_tone(windows: Windows, seen: Seen) -> Tone? {
     if tone.is_main and windows[slot] is none { return tone }
   }
 
-  may_be_leaf = seen.likely is none or seen.has_weak_sample and not has_candidate(windows)
+  may_be_leaf = seen.likely is none
+    or seen.could_hide_leaf()
+    or seen.has_weak_sample and not has_candidate(windows)
   if may_be_leaf { return nearest_unread(windows, slot_count - 1) }
   if seen.has_weak_sample and windows[Int(sixth_tone)] is none { sixth_tone } else { none }
 }
@@ -259,7 +261,10 @@ fn Rangefinder.read(edit self, tone: Tone, edit seen: Seen) -> Window fails Refu
 
   // A later echo may be faint because a leaf's cancels it, so that's looked for first.
   internal = @fresh_reference(tone, echo.sample)
-  seen.possible = seen.possible.overlap(brightness.of(echo, internal)) else fail :leaf_in_beam
+  possible = brightness.of(echo, internal)
+  seen.possible = seen.possible.overlap(possible) else fail :leaf_in_beam
+  seen.dimmest = min(seen.dimmest, possible.least)
+  seen.brightest = max(seen.brightest, possible.most)
   seen.likely = seen.likely?.overlap(brightness.likely(echo, internal))
   if min(echo.sample.strength, internal.strength) < good_strength { seen.has_weak_sample = true }
   if is_faint { fail :too_faint }

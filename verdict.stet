@@ -57,20 +57,23 @@ pub spec fn is_near_truth(answer: Int, windows: Windows) -> Bool {
   }
 }
 
-pub fn judge(windows: Windows) -> Verdict {
+pub fn judge(windows: Windows, may_outvote: Bool = true) -> Verdict {
   claim if result is :settled(fix) { is_sound(fix, windows) }
   claim if result is :settled(fix) { is_near_truth(fix.millimeters, windows) }
   claim (result is :contradictory) == are_two_wrong(windows)
 
   // A reading is only outvoted if they disagree, and then by at least five others.
   claim if result is :settled(fix) and fix.accepted != windows {
-    not has_candidate(windows) and fix.accepted.count(window => window is not none) >= 5
+    may_outvote
+      and not has_candidate(windows)
+      and fix.accepted.count(window => window is not none) >= 5
   }
 
   match candidates(windows) {
     :one(candidate) => confirm(windows, candidate)
     :several => :doubtful(0)
-    :zero => set_one_aside(windows)
+    :zero if may_outvote => set_one_aside(windows)
+    :zero => if is_contradictory(windows) { :contradictory } else { :doubtful(0) }
   }
 }
 

@@ -44,6 +44,15 @@ test "a bad reading is set aside once the others can stand without it" {
   expect fix.accepted == read_at(Tone.all.filter(tone => tone != bad), 42_000)
 }
 
+test "a bad reading leaves the distance in doubt if it may not be outvoted" {
+  var windows = read_at(Tone.all, 42_000)
+  expect judge(windows, may_outvote: false) is :settled(_)
+  windows[Int(Tone.mhz_10)] = window_at(:mhz_10, 47_000)
+  expect judge(windows, may_outvote: false) is :doubtful(_)
+  windows[Int(Tone.mhz_678)] = window_at(:mhz_678, 42_070)
+  expect judge(windows, may_outvote: false) == :contradictory
+}
+
 test "a bad reading among the main tones alone leaves the distance in doubt" {
   bad = each(main_tones)
   var windows = read_at(main_tones, 42_000)

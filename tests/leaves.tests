@@ -146,3 +146,15 @@ test "an internal path of strength 150 is refused, with leaves or without" {
   rig.simulator.internal_strength = 150
   expect rig.measure() fails :bad_reference
 }
+
+test "a slip isn't outvoted in an echo so faint that a leaf could be behind it" {
+  var rig = Rig([glowing(42_000, 250.0)], seed: each(0..20))
+  rig.simulator.slips[Tone.mhz_10] = 20_000
+  expect is_near(rig.measure(), 42_000, 2)
+
+  rig.simulator.scene = [glowing(42_000, 150.0)]
+  rig.simulator.internal_strength = 400
+  rig.simulator.wait(1m)
+  expect rig.measure() fails :ambiguous
+  expect rig.last_shots == 16
+}
