@@ -1,6 +1,7 @@
 import sim
 import tasks
 import ./helpers { Rig, glowing, is_near, leaf, wall }
+import ./simulator { Surface }
 
 // At the very last millimeter, noise decides whether the wall is in range.
 type Inside = Int where 0 <= it < 100_000
@@ -174,6 +175,14 @@ test "a frequency that slips is outvoted by added ones" (distance: Inside, slip:
   }
 
   expect is_near(found, distance, 25)
+}
+
+// The proof of accuracy stops at 119,999 mm.
+test "a slip doesn't bring a wall at the very end of the search into range" (slip: u16, seed: u16) {
+  millimeters = each(119_999.5, 120_000.0)
+  var rig = Rig([Surface { millimeters, reflectance: each(0.4, 10.0) }], seed)
+  rig.simulator.slips[each(Tone.all)] = slip
+  expect rig.measure() fails _
 }
 
 test "a slip too small to notice can move a wall out of range" {
