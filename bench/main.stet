@@ -1,21 +1,26 @@
-// Measures a million random scenes of each kind, and reports the outcomes, the shots and the time.
-// The time includes the simulator's.
+// Measures random scenes of each kind, and reports the outcomes, the shots and the time. The time
+// includes the simulator's. It takes a million of each, unless it's given another count.
 import random
 import rangefinder { Rangefinder }
 import ../instrument { Instrument, Tone }
 import ../simulator { Simulator, Surface }
 
-const scene_count = 1_000_000
-
-table Kind      | leaves: Int | slips: Int {
-  clear         | 0           | 0
-  one_slip      | 0           | 1
-  two_slips     | 0           | 2
-  leaf          | 1           | 0
-  close_leaf    | 1           | 0
-  two_leaves    | 2           | 0
-  leaf_and_slip | 1           | 1
-  beyond_range  | 0           | 0
+// The wall is from `nearest` to `farthest` mm away, and up to `spread` times the faintest usable.
+table Kind      | leaves: Int | slips: Int | nearest: Int | farthest: Int | spread: F64 | internal: u16 {
+  clear         | 0           | 0          | 500          | 99_990        | 1_000.0     | 3_000
+  one_slip      | 0           | 1          | 500          | 99_990        | 1_000.0     | 3_000
+  two_slips     | 0           | 2          | 500          | 99_990        | 1_000.0     | 3_000
+  leaf          | 1           | 0          | 500          | 99_990        | 1_000.0     | 3_000
+  close_leaf    | 1           | 0          | 500          | 99_990        | 1_000.0     | 3_000
+  faint_leaf    | 1           | 0          | 500          | 99_990        | 3.0         | 360
+  two_leaves    | 2           | 0          | 500          | 99_990        | 1_000.0     | 3_000
+  faint_leaves  | 2           | 0          | 500          | 99_990        | 3.0         | 3_000
+  dim_leaves    | 2           | 0          | 500          | 99_990        | 1_000.0     | 360
+  leaf_and_slip | 1           | 1          | 500          | 99_990        | 1_000.0     | 3_000
+  beyond_range  | 0           | 0          | 100_010      | 1_000_000     | 1_000.0     | 3_000
+  far_and_slip  | 0           | 1          | 120_000      | 1_000_000     | 1_000.0     | 3_000
+  far_and_leaf  | 1           | 0          | 120_000      | 1_000_000     | 1_000.0     | 3_000
+  far_hill      | 0           | 0          | 1_000_000    | 20_000_000    | 10.0        | 3_000
 }
 
 // A surface whose unattenuated echo has about this strength.
@@ -24,18 +29,13 @@ fn surface(millimeters: Int, strength: F64) -> Surface {
   Surface { millimeters: distance, reflectance: strength * (distance * distance + 9e4) / 6e12 }
 }
 
-// The wall's echo is anywhere from barely usable to a thousand times that, and a leaf's is from a
-// hundredth of the wall's to a hundred times it.
+// A leaf's echo is from a hundredth of the wall's to a hundred times it.
 fn set_scene(edit device: Simulator, kind: Kind, edit rng: random.Rng) {
-  wall = if kind == :beyond_range {
-    rng.between(100_010, 1_000_000)
-  } else {
-    rng.between(500, 99_990)
-  }
-
-  strength = 140.0 * 1_000.0.pow(rng.float())
+  wall = rng.between(kind.nearest, kind.farthest)
+  strength = 140.0 * kind.spread.pow(rng.float())
   device.scene = [surface(wall, strength)]
   device.millidegrees = 20_000
+  device.internal_strength = kind.internal
   device.slips.clear()
 
   for _ in 0..kind.leaves {
@@ -57,6 +57,9 @@ fn grade(distance: Int, scene: [Surface]) -> Str {
 }
 
 fn main() {
+  scene_count = if Env.args() is [count] { count.to_int() else 0 } else { 1_000_000 }
+  if scene_count < 1 { panic("the count of scenes has to be a positive number") }
+
   for kind in Kind.all {
     var rng = random.new(1), driver = Rangefinder(), device = Simulator([])
     var outcomes = Map<Text, Int>()
