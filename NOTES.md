@@ -1,7 +1,7 @@
 # Notes
 
 ## Open questions
-None.
+- **Is rule 3's wall within 120 m, as rule 2's surface is?** It's taken to be, since a far wall behind a very faint leaf is as good as a lone far surface. README.md has what was measured for a wall beyond that.
 
 ## Rules that must always hold
 1. I get a distance only when exactly one candidate in range agrees with every accepted frequency.
