@@ -1,10 +1,12 @@
 # Notes
 
 ## Open questions
-- **Is rule 3's wall within 120 m, as rule 2's surface is?** It's taken to be, since a far wall behind a very faint leaf is as good as a lone far surface. README.md has what was measured for a wall beyond that.
+- **Should a pair be placed if a lone surface with one bad frequency could have given the same samples?** In a faint echo, noise can make the two alike. Rule 11 is taken to win, so that's never said to be behind a leaf. It's shared if the distance is right either way, and otherwise refused.
 
 ## Rules that must always hold
-1. I get a distance only when exactly one candidate in range agrees with every accepted frequency.
+These hold for both ways to measure, the ordinary one and past a leaf.
+
+1. I get a distance only when exactly one candidate in range agrees with every accepted frequency. Past a leaf, a candidate can be a pair of surfaces that fits all eight.
 2. For a lone surface within 120 m, one bad frequency never gives me a distance that's over 25 mm from the truth.
 3. When one leaf shares the beam with a wall within 120 m, and no frequency has slipped, I get a refusal or one real surface, and not a blend of the leaf and the wall. One real surface means within 25 mm of one.
 4. A saturated sample never contributes to a distance.
@@ -13,16 +15,27 @@
 7. No laser shot is spent once the answer is known.
 8. A reference from another start of the device than its echo's never contributes to a distance.
 9. No distance rests on fewer than five frequencies, or on a reference under 256.
+10. Past a leaf, with one still leaf and a wall within 120 m, and no slip, every distance is within 25 mm of a real surface. Behind a leaf, the target is the wall, and the leaf is the leaf.
+11. A lone surface within 120 m is never said to be behind a leaf, or put over 25 mm out, even with one bad frequency.
 
 ## Other rules
 - At most one frequency is outvoted. That takes five that agree, and none is left out if either of two could be the bad one.
-- A leaf is only noticed, and never seen through.
-- Uneven brightness is refused at once. It's never outvoted, since the odd tone may be the one glimpse of the wall.
+- An ordinary measurement only notices a leaf, and never sees through it.
+- An ordinary measurement refuses uneven brightness at once. It's never outvoted, since the odd tone may be the one glimpse of the wall.
 - All eight tones are read if the brightnesses only agree by using over half of the noise limit, or if the readings disagree and an echo's or a reference's strength was under 512.
 - If the noise limit leaves room for the brightness to be a fifth less at one tone than at another, all eight tones are read and none is outvoted, so a slip ends in `ambiguous`. Rule 3 needs that.
 - A narrow range saves no shots. All 120 m are searched anyway, so that a leaf outside the range can't pass for a surface inside it.
 - The range is compared with the measured distance, so a surface at its very edge may be refused.
-- An echo with a strength under 100 isn't used. If that happens at any tone that's read, the measurement is refused. After the first tone, it may still take a shot for its reference, to tell `too_faint` from `leaf_in_beam`.
+- An echo with a strength under 100 isn't used in an ordinary measurement. If that happens at any tone that's read, the measurement is refused. After the first tone, it may still take a shot for its reference, to tell `too_faint` from `leaf_in_beam`.
 - A reference is judged at each tone that's read, so one that's only under 256 at a fine tone is still refused.
 - A restart between two tones doesn't end a measurement, since each echo is corrected by a reference from its own start.
 - A refusal isn't retried. The attenuation and any usable references are kept for the next measurement.
+
+## Other rules past a leaf
+- It begins as an ordinary measurement, and ends as one, in the same shots, unless that would be refused as `leaf_in_beam`, `disagreement` or `ambiguous`. Then it reads the tones that are left, none twice, and only judges once it has all eight.
+- From that point an echo under 100 still counts, including the one that showed the leaf. An echo that's weak one step after it saturated is refused at once, as is anything else that stops a reading, each with its own reason.
+- A pair is two still surfaces within 120 m, each of any brightness. It fits if it could have given all eight tones' lags and strengths, within the noise, drift and gain that README.md allows. No tone is outvoted.
+- A surface is placed at a distance only if some pair fits, and every pair that fits has that surface within 25 mm of it. One that seems under a tenth as bright as the other is never placed.
+- If both are placed, the answer is the farther, behind a leaf at the nearer. If only the brighter is, it's shared. Otherwise it's the refusal that the ordinary measurement would have given.
+- The range applies only to the target, or to the one distance of a lone or shared answer. The other surface is never given in its place.
+- The answer comes within a tenth of a second of the last shot.
