@@ -12,7 +12,7 @@ import ./reference { Usable }
 const unit = 1_000_000
 
 // How many percent the attenuator and the detector together may be from their nominal gain.
-const gain_error = 1
+pub const gain_error = 1
 
 // What a surface's brightness could be, given the noise.
 pub data Brightness { least: Int, most: Int }

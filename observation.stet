@@ -1,0 +1,78 @@
+// Says which waves could have given one tone's samples, within the instrument's noise, drift and
+// gain. Unlike a window, this takes the lag and the strength together, and works for any echo,
+// however faint.
+
+import math { tau }
+import ./attenuator { Echo }
+import ./brightness { gain_error }
+import ./instrument { Tone, max_drift, max_noise, turn }
+import ./reference { Reference }
+import ./wave { Wave }
+
+// One tone's echo, and the reference that corrects it.
+pub data Reading { echo: Echo, internal: Reference }
+
+// A reading, scaled so that the internal path has a brightness of 1. Its waves are turned so that
+// the echo that was measured has no lag.
+pub type Observation {
+  pub readonly radians_per_mm: F64,
+  lag: F64,
+  pub readonly brightness: F64,
+  // The echo's noise is a fixed brightness, and the reference's is a fraction of any wave's.
+  echo_noise: F64,
+  reference_noise: F64,
+}
+
+const least_gain = 1.0 - F64(gain_error) / 100.0
+const most_gain = 1.0 + F64(gain_error) / 100.0
+const drift_steps: Int = max_drift
+const drift = Wave.at(tau * F64(drift_steps) / F64(turn))
+
+pub fn Observation.new(tone: Tone, reading: Reading) -> Observation {
+  Reading { echo, internal } = reading
+  scale = F64(1 << echo.attenuation) / F64(internal.strength)
+  Observation {
+    radians_per_mm: tau / F64(tone.period),
+    lag: tau * F64(echo.sample.lag -% internal.lag) / F64(turn),
+    brightness: F64(echo.sample.strength) * scale,
+    echo_noise: F64(max_noise) * scale,
+    reference_noise: F64(max_noise) / F64(internal.strength),
+  }
+}
+
+// Returns the wave from a surface of brightness 1 at this distance.
+pub fn Observation.wave_from(self, millimeters: F64) -> Wave {
+  Wave.at(@radians_per_mm * millimeters - @lag)
+}
+
+// Returns none if the wave could have given the samples, and otherwise the direction in which it
+// lies outside those that could.
+pub fn Observation.misfit(self, wave: Wave) -> Wave? {
+  // Drift and gain take it as near to the measured echo as they can, and noise has to do the rest.
+  original = wave.direction()
+  drifted = drift_toward_echo(original)
+  tilt = @reference_noise / (1.0 - @reference_noise * @reference_noise).sqrt()
+  best_length = @brightness * (drifted.x + tilt * drifted.y.abs())
+  length = min(max(best_length, least_gain * wave.length()), most_gain * wave.length())
+
+  error = drifted * length - Wave { x: @brightness, y: 0.0 }
+  if error.length() <= @echo_noise + @reference_noise * length { return none }
+  outward = error.direction() - drifted * @reference_noise
+  outward.turned_back(drifted).turned(original).direction()
+}
+
+// No wave that could have given the samples reaches farther than this in the direction.
+pub fn Observation.reach(self, direction: Wave) -> F64 {
+  // Dividing by a noisy reference multiplies by a point in a disc, whose center is 1 / (1 - square)
+  // and whose radius is `reference_noise` times that. The last term covers the echo's noise being
+  // turned as well as scaled, and leaves room for the floats' rounding.
+  square = @reference_noise * @reference_noise
+  pull = drift_toward_echo(direction) * @brightness + Wave { x: @echo_noise, y: 0.0 }
+  reach = (pull.x + @reference_noise * pull.length()) / (1.0 - square) + @echo_noise * square
+  max(reach / least_gain, reach / most_gain)
+}
+
+fn drift_toward_echo(direction: Wave) -> Wave {
+  if direction.x >= drift.x { return Wave { x: 1.0, y: 0.0 } }
+  if direction.y > 0.0 { direction.turned_back(drift) } else { direction.turned(drift) }
+}
