@@ -9,6 +9,8 @@ import ./observation { Reading }
 // A surface, and the strength of its unattenuated echo.
 pub data Light { millimeters: F64, strength: F64 }
 
+pub fn Light.new(millimeters: F64, strength: F64) -> Light { Light { millimeters, strength } }
+
 pub data Harsh {
   scene: List<Light>,
   rng: random.Rng,

@@ -17,7 +17,7 @@ pub data Reading { echo: Echo, internal: Reference }
 pub type Observation {
   pub readonly radians_per_mm: F64,
   lag: F64,
-  pub readonly brightness: F64,
+  brightness: F64,
   // The echo's noise is a fixed brightness, and the reference's is a fraction of any wave's.
   echo_noise: F64,
   reference_noise: F64,
@@ -40,6 +40,11 @@ pub fn Observation.new(tone: Tone, reading: Reading) -> Observation {
   }
 }
 
+pub fn Observation.echo(self) -> Wave { Wave { x: @brightness, y: 0.0 } }
+
+// Returns how much brighter than the measured echo the true one could be.
+pub fn Observation.tolerance(self) -> F64 { @reach(Wave { x: 1.0, y: 0.0 }) - @brightness }
+
 // Returns the wave from a surface of brightness 1 at this distance.
 pub fn Observation.wave_from(self, millimeters: F64) -> Wave {
   Wave.at(@radians_per_mm * millimeters - @lag)
@@ -55,7 +60,7 @@ pub fn Observation.misfit(self, wave: Wave) -> Wave? {
   best_length = @brightness * (drifted.x + tilt * drifted.y.abs())
   length = min(max(best_length, least_gain * wave.length()), most_gain * wave.length())
 
-  error = drifted * length - Wave { x: @brightness, y: 0.0 }
+  error = drifted * length - @echo()
   if error.length() <= @echo_noise + @reference_noise * length { return none }
   outward = error.direction() - drifted * @reference_noise
   outward.turned_back(drifted).turned(original).direction()

@@ -20,7 +20,8 @@ pub data Span { first: F64, last: F64 }
 // Every pair that fits is in one of the patches.
 pub type Search { observations: Observations, patches: Deque<Patch>, work_left: Size }
 
-pub type Found = pair(Pair) | nothing | out_of_time
+// A search is `unsure` if it's out of time, or a pair is too near the edge of fitting to tell.
+pub type Found = pair(Pair) | nothing | unsure
 
 type Patch { brighter: Span, fainter: Span, mixes: Mixes }
 
@@ -31,6 +32,10 @@ const max_cancellation = 2.0
 // A patch takes about a microsecond, so this keeps the answer within a tenth of a second whatever
 // the samples are. Most scenes take a few hundred.
 const max_patches = 30_000
+
+// A patch that's still undecided at this many millimeters is on the very edge of fitting. Cutting
+// it further would use up the time that the next question needs.
+const min_width = 0.001
 
 const axes = [
   Wave { x: 1.0, y: 0.0 },
@@ -52,18 +57,14 @@ pub fn Search.new(observations: Observations) -> Search {
 // Looks for a pair that fits, and isn't expected. `is_expected` says whether every pair is whose
 // brighter surface is in the first span, and whose fainter one is in the second.
 pub fn Search.find(edit self, is_expected: pure fn(Span, Span) -> Bool) -> Found {
-  var expected = List<Patch>(), found = Found.out_of_time
+  var expected = List<Patch>(), found = Found.nothing
 
   // Large patches go first, or the search would burrow into the very edge of the pairs that fit.
-  while found is :out_of_time and @work_left > 0 {
+  while found is :nothing and @work_left > 0 {
     decreases @work_left
 
     @work_left -= 1
-    var patch = @patches.pop_front() else {
-      found = :nothing
-      break
-    }
-
+    var patch = @patches.pop_front() else break
     if is_expected(patch.brighter, patch.fainter) {
       expected.push(patch)
       continue
@@ -73,12 +74,18 @@ pub fn Search.find(edit self, is_expected: pure fn(Span, Span) -> Bool) -> Found
     if patch.mixes.is_empty() { continue }
 
     pair = patch.middle()
-    if fits and not is_expected(pair.brighter.span(), pair.fainter.span()) { found = :pair(pair) }
+    if fits and not is_expected(pair.brighter.span(), pair.fainter.span()) {
+      found = :pair(pair)
+    } else if patch.brighter.width() < min_width {
+      found = :unsure
+    }
+
     (one, other) = patch.halves()
     @patches.push_back(one)
     @patches.push_back(other)
   }
 
+  if found is :nothing and not @patches.is_empty() { found = :unsure }
   for patch in take expected { @patches.push_back(patch) }
   found
 }

@@ -13,14 +13,12 @@ fn search_of(take scene: List<Light>) -> Search {
   Search(observe(edit device))
 }
 
-fn light(millimeters: F64, strength: F64) -> Light { Light { millimeters, strength } }
-
 fn is_inside(span: Span, millimeters: F64, margin: F64) -> Bool {
   millimeters - margin <= span.first and span.last <= millimeters + margin
 }
 
 test "a leaf and a wall are found, and no other pair is" {
-  var search = search_of([light(6_480.0, 570.0), light(42_137.0, 990.0)])
+  var search = search_of([Light(6_480.0, 570.0), Light(42_137.0, 990.0)])
   :pair(pair) = search.find((_, _) => false) else panic("no pair was found")
   expect pair.brighter.millimeters.is_near(42_137.0, 3.0)
   expect pair.fainter.millimeters.is_near(6_480.0, 3.0)
@@ -33,21 +31,21 @@ test "a leaf and a wall are found, and no other pair is" {
 }
 
 test "a search that runs out of time doesn't say that nothing fits" {
-  var search = search_of([light(6_480.0, 570.0), light(42_137.0, 990.0)])
+  var search = search_of([Light(6_480.0, 570.0), Light(42_137.0, 990.0)])
   search.work_left = 20
-  expect search.find((_, _) => false) is :out_of_time
-  expect search.find((_, _) => false) is :out_of_time
+  expect search.find((_, _) => false) is :unsure
+  expect search.find((_, _) => false) is :unsure
 }
 
 test "a lone wall fits with a second surface anywhere" {
-  var search = search_of([light(42_137.0, 990.0)])
+  var search = search_of([Light(42_137.0, 990.0)])
   expect search.find((_, fainter) => fainter.first > 500.0) is :pair(_)
   expect search.find((brighter, _) => is_inside(brighter, 42_137.0, 25.0)) is :nothing
 }
 
 test "no pair fits three surfaces, or one past 120 m" {
-  three: List<Light> = [light(6_480.0, 1e3), light(18_300.0, 1e3), light(42_137.0, 1e3)]
-  var search = search_of(each(three, [light(120_030.0, 1e3)], [light(868_526.0, 1e3)]))
+  three: List<Light> = [Light(6_480.0, 1e3), Light(18_300.0, 1e3), Light(42_137.0, 1e3)]
+  var search = search_of(each(three, [Light(120_030.0, 1e3)], [Light(868_526.0, 1e3)]))
   expect search.find((_, _) => false) is :nothing
 }
 

@@ -1,0 +1,82 @@
+// Decides which of two surfaces in the beam can be given a distance.
+
+import arrays
+import ./instrument { Tone }
+import ./observation { Observation, Reading }
+import ./pairs { Observations, Pair, Search, Source, Span }
+import ./unwrap { Position, search_end, slot_count }
+
+// A reading for each tone, from coarse to fine.
+pub type Readings = [Reading; slot_count]
+
+pub type Placed = both(nearer: Position, farther: Position) | brighter(Position) | neither
+
+// How many millimeters a surface may be from where it's placed, in any pair that fits.
+const max_error = 25
+
+// A slip or a third surface can mimic one that's fainter than this, compared with the other.
+const min_ratio = 0.1
+
+// Surfaces that are meters apart settle in a few rounds, but close ones take many.
+const fitting_rounds = 100
+
+pub fn place(readings: Readings) -> Placed {
+  observations = arrays.map(Tone.all, tone => Observation(tone, readings[Int(tone)]))
+  var search = Search(observations)
+  :pair(fitting) = search.find((_, _) => false) else return :neither
+
+  // The best fit only proposes the distances. It's the search that shows them to be right.
+  best = best_fit(observations, fitting)
+  (brighter, fainter) = (position_of(best.brighter), position_of(best.fainter))
+  if best.fainter.brightness >= min_ratio * best.brighter.brightness and brighter != fainter {
+    // If the two are about equally bright, either may be the brighter in a pair that fits.
+    rival = search.find((one, other) => {
+      is_near(one, brighter) and is_near(other, fainter)
+        or is_near(one, fainter) and is_near(other, brighter)
+    })
+
+    if rival is :nothing { return :both(min(brighter, fainter), max(brighter, fainter)) }
+  }
+
+  rival = search.find((one, _) => is_near(one, brighter))
+  if rival is :nothing { :brighter(brighter) } else { :neither }
+}
+
+fn is_near(span: Span, position: Position) -> Bool {
+  F64(position - max_error) <= span.first and span.last <= F64(position + max_error)
+}
+
+// Noise can put the best fit for a surface at either end of the search just outside it.
+fn position_of(source: Source) -> Position {
+  source.millimeters.round().to_int_clamped(0, search_end - 1)
+}
+
+// Returns the nearby pair that leaves the least to noise. One that merely fits may be millimeters
+// from it.
+fn best_fit(observations: Observations, start: Pair) -> Pair {
+  var one = start.brighter, other = start.fainter
+  for _ in 0..fitting_rounds {
+    one = refit(observations, one, other)
+    other = refit(observations, other, one)
+  }
+
+  if one.brightness < other.brightness { swap(edit one, edit other) }
+  Pair { brighter: one, fainter: other }
+}
+
+// Takes one step of weighted least squares, to fit a source to what the other leaves unexplained.
+fn refit(observations: Observations, source: Source, other: Source) -> Source {
+  var brightness = 0.0, weights = 0.0, pull = 0.0, stiffness = 0.0
+  for observed in observations {
+    rest = observed.echo() - observed.wave_from(other.millimeters) * other.brightness
+    seen = rest.turned_back(observed.wave_from(source.millimeters))
+    weight = 1.0 / observed.tolerance().powi(2)
+    brightness += weight * seen.x
+    weights += weight
+    pull += weight * observed.radians_per_mm * seen.y
+    stiffness += weight * observed.radians_per_mm.powi(2) * seen.length()
+  }
+
+  step = if stiffness > 0.0 { pull / stiffness } else { 0.0 }
+  Source { millimeters: source.millimeters + step, brightness: max(brightness / weights, 0.0) }
+}

@@ -1,0 +1,65 @@
+import random
+import ./harsh { Harsh, Light, any_internal, any_pair }
+
+fn place_with(take device: Harsh) -> Placed {
+  place(arrays.map(Tone.all, tone => device.read(tone)))
+}
+
+fn place_exactly(take scene: List<Light>) -> Placed {
+  place_with(Harsh { scene, rng: random.new(1), share: 0.0 })
+}
+
+test "both surfaces are placed, whichever is brighter" {
+  scene: List<Light> = [Light(42_137.0, 1_000.0), Light(6_480.0, each(200.0, 1_000.0, 5_000.0))]
+  expect place_exactly(scene) == :both(6_480, 42_137)
+}
+
+test "a surface under a tenth as bright as the other isn't placed" {
+  wall = Light(42_137.0, 2_000.0)
+  expect place_exactly([wall, Light(6_480.0, 202.0)]) == :both(6_480, 42_137)
+  expect place_exactly([wall, Light(6_480.0, 198.0)]) == :brighter(42_137)
+  expect place_exactly([wall, Light(6_480.0, 19_800.0)]) == :both(6_480, 42_137)
+  expect place_exactly([wall, Light(6_480.0, 20_200.0)]) == :brighter(6_480)
+}
+
+test "nor is one that noise could have put somewhere else" {
+  expect place_exactly([Light(42_137.0, 110.0), Light(6_480.0, 14.0)]) == :brighter(42_137)
+}
+
+test "surfaces at the two ends of the search are placed" {
+  expect place_exactly([Light(0.0, 900.0), Light(119_999.0, 600.0)]) == :both(0, 119_999)
+}
+
+test "nothing is placed if no pair fits" {
+  expect place_exactly([Light(6_480.0, 1e3), Light(18_300.0, 1e3), Light(42_137.0, 1e3)])
+    == :neither
+}
+
+test "nothing is placed if the echoes are lost in the noise" {
+  expect place_exactly([Light(6_480.0, 6.0), Light(42_137.0, 9.0)]) == :neither
+}
+
+// With this seed, a pair whose fainter surface is 30 mm out is on the very edge of fitting.
+test "doubt about the fainter surface leaves time to place the brighter" {
+  var rng = random.new(4_290_580_008)
+  device = Harsh { scene: any_pair(edit rng), internal: any_internal(edit rng), share: 0.3, rng }
+  expect place_with(device) == :brighter(117_684)
+}
+
+fn is_at(position: Position, light: Light) -> Bool {
+  (F64(position) - light.millimeters).abs() <= 25.0
+}
+
+test "what's placed is where it really is, up to the limits of noise, drift and gain" (seed: u32) {
+  var rng = random.new(seed)
+  scene = any_pair(edit rng)
+  device = Harsh { scene, internal: any_internal(edit rng), share: each(0.3, 1.0), rng }
+  brightest = scene.max_by(light => light.strength) else panic("it's a pair")
+  gap = scene[1].millimeters - scene[0].millimeters
+  expect match place_with(device) {
+    :both(nearer, farther) => is_at(nearer, scene[0]) and is_at(farther, scene[1])
+    :brighter(position) => is_at(position, brightest)
+    // Noise can swap the sides of a close pair, or move a faint one.
+    :neither => gap < 80.0 or brightest.strength < 200.0
+  }
+}
