@@ -7,10 +7,14 @@ import ./attenuator { Echo }
 import ./brightness { gain_error }
 import ./instrument { Tone, max_drift, max_noise, turn }
 import ./reference { Reference }
+import ./unwrap { slot_count }
 import ./wave { Wave }
 
 // One tone's echo, and the reference that corrects it.
 pub data Reading { echo: Echo, internal: Reference }
+
+// A reading for each tone, from coarse to fine.
+pub type Readings = [Reading; slot_count]
 
 // A reading, scaled so that the internal path has a brightness of 1. Its waves are turned so that
 // the echo that was measured has no lag.

@@ -2,12 +2,10 @@
 
 import arrays
 import ./instrument { Tone }
-import ./observation { Observation, Reading }
+import ./lone
+import ./observation { Observation, Readings }
 import ./pairs { Observations, Pair, Search, Source, Span }
-import ./unwrap { Position, search_end, slot_count }
-
-// A reading for each tone, from coarse to fine.
-pub type Readings = [Reading; slot_count]
+import ./unwrap { Position, search_end }
 
 pub type Placed = both(nearer: Position, farther: Position) | brighter(Position) | neither
 
@@ -20,7 +18,24 @@ const min_ratio = 0.1
 // Surfaces that are meters apart settle in a few rounds, but close ones take many.
 const fitting_rounds = 100
 
+// A lone surface, even with one bad frequency, isn't taken for two or put over 25 mm out.
+spec fn keeps_lone_surface(placed: Placed, readings: Readings) -> Bool {
+  every bad: Tone {
+    every truth: Size {
+      every micrometers in 0..=119_999_000 {
+        if lone.could_give(readings, bad, truth, micrometers) {
+          placed is :neither
+            or placed is :brighter(position) and (position * 1_000 - micrometers).abs() <= 25_000
+        }
+      }
+    }
+  }
+}
+
 pub fn place(readings: Readings) -> Placed {
+  claim keeps_lone_surface(result, readings)
+  claim if result is :both(nearer, farther) { nearer < farther }
+
   observations = arrays.map(Tone.all, tone => Observation(tone, readings[Int(tone)]))
   var search = Search(observations)
   :pair(fitting) = search.find((_, _) => false) else return :neither
@@ -28,7 +43,8 @@ pub fn place(readings: Readings) -> Placed {
   // The best fit only proposes the distances. It's the search that shows them to be right.
   best = best_fit(observations, fitting)
   (brighter, fainter) = (position_of(best.brighter), position_of(best.fainter))
-  if best.fainter.brightness >= min_ratio * best.brighter.brightness and brighter != fainter {
+  seems_like_two = best.fainter.brightness >= min_ratio * best.brighter.brightness
+  if seems_like_two and brighter != fainter and lone.is_ruled_out(readings) {
     // If the two are about equally bright, either may be the brighter in a pair that fits.
     rival = search.find((one, other) => {
       is_near(one, brighter) and is_near(other, fainter)
@@ -38,6 +54,7 @@ pub fn place(readings: Readings) -> Placed {
     if rival is :nothing { return :both(min(brighter, fainter), max(brighter, fainter)) }
   }
 
+  if not lone.is_only_near(readings, brighter) { return :neither }
   rival = search.find((one, _) => is_near(one, brighter))
   if rival is :nothing { :brighter(brighter) } else { :neither }
 }

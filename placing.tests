@@ -63,3 +63,29 @@ test "what's placed is where it really is, up to the limits of noise, drift and 
     :neither => gap < 80.0 or brightest.strength < 200.0
   }
 }
+
+// The readings are those of a lone wall whose noise, at seven tones, is what a leaf would add. The
+// eighth is the bad frequency, and has all of the leaf's echo.
+fn leaf_mimic(wall: Light, leaf: Light, bad: Tone) -> Readings {
+  faint = Light(leaf.millimeters, 9.0)
+  arrays.map(Tone.all, tone => {
+    scene: List<Light> = [wall, if tone == bad { leaf } else { faint }]
+    var device = Harsh { scene, rng: random.new(1), share: 0.0 }
+    device.read(tone)
+  })
+}
+
+test "a lone wall with one bad frequency is never behind a leaf, whatever its noise mimics" {
+  wall = Light(42_000.0, 115.0)
+  bad = each(Tone.all)
+  strength = each(26.0, 29.0)
+  var mimics = List<(Int, Placed)>()
+  for millimeters in 1_000..42_000 by 997 {
+    placed = place(leaf_mimic(wall, Light(F64(millimeters), strength), bad))
+    if placed is not :neither and not (placed is :brighter(position) and is_at(position, wall)) {
+      mimics.push((millimeters, placed))
+    }
+  }
+
+  expect mimics == []
+}

@@ -8,7 +8,7 @@ import ./unwrap { has_candidate, search_end, slot_count }
 
 // How many millimeters an answer may be out if every reading is right, and if any one is wrong.
 const max_error = 5
-const max_error_with_bad_reading = 25
+pub const max_error_with_bad_reading = 25
 
 // How many readings it takes to outvote one. A disagreement often means a leaf, and with a choice
 // of which reading to drop, four others can agree on a blend of two surfaces by chance.
@@ -128,7 +128,7 @@ fn confirm(windows: Windows, candidate: Stretch) -> Verdict {
   :settled(Fix { millimeters, candidate, accepted: windows })
 }
 
-fn is_within(stretch: Stretch, margin: Position, center: Position) -> Bool {
+pub fn is_within(stretch: Stretch, margin: Position, center: Position) -> Bool {
   center - margin <= stretch.first and stretch.last <= center + margin
 }
 
