@@ -1,5 +1,5 @@
 import ./instrument { Instrument }
-import ./rangefinder { Range, Rangefinder }
+import ./rangefinder { Range, Rangefinder, Sighting }
 import ./simulator { Simulator, Surface }
 
 // A driver and its simulated instrument.
@@ -19,6 +19,17 @@ pub fn Rig.measure(edit self, range: Range = Range {}) -> Int {
 
   @finish(shots_before)
   distance
+}
+
+pub fn Rig.measure_past_leaf(edit self, range: Range = Range {}) -> Sighting {
+  shots_before = @simulator.shots
+  sighting = with Instrument = edit @simulator { @driver.measure_past_leaf(range) } catch refusal {
+    @finish(shots_before)
+    fail refusal
+  }
+
+  @finish(shots_before)
+  sighting
 }
 
 fn Rig.finish(edit self, shots_before: Int) {

@@ -1,14 +1,18 @@
 // A driver for a phase-shift laser rangefinder that's used among leaves.
 //
-// Provide `instrument.Instrument`, keep one Rangefinder for it, and call `measure`.
+// Provide `instrument.Instrument`, keep one Rangefinder for it, and call `measure`, or
+// `measure_past_leaf`.
 
 pub module
 
-part promises, proofs/rangefinder
+part past_leaf, promises, proofs/rangefinder
 
+import arrays
 import ./attenuator { Attenuator, good_strength, is_better_setting }
 import ./brightness { Brightness, Seen }
 import ./instrument { Instrument, Sample, Tone }
+import ./observation { Reading, Readings }
+import ./placing
 import ./reference { Reference }
 import ./refusal
 import ./unwrap { Position, Window, Windows, has_candidate, slot_count }
@@ -147,16 +151,23 @@ pub fn Rangefinder.measure(edit self, range: Range = Range {}) -> Millimeters fa
   _laser = Laser {}
   if Instrument.laser_on() is :fault { fail :instrument_fault }
 
-  distance = @find_distance()
-  if distance < range.nearest { fail :too_near }
-  if distance > range.farthest { fail :too_far }
+  var taken: Taken = [none; slot_count]
+  range.check(@find_distance(edit taken))
+}
+
+fn Range.check(self, distance: Position) -> Millimeters fails Refusal {
+  if distance < @nearest { fail :too_near }
+  if distance > @farthest { fail :too_far }
   distance
 }
 
 // Turns the laser off when it's dropped, which also covers a panic in the instrument's provider.
 unique type Laser {} cleanup Instrument.laser_off()
 
-fn Rangefinder.find_distance(edit self) -> Position fails Refusal {
+// The samples behind each tone that has been read, even if they led to a refusal.
+type Taken = [Reading?; slot_count]
+
+fn Rangefinder.find_distance(edit self, edit taken: Taken) -> Position fails Refusal {
   claim if succeeds {
     is_accurate(result) and has_read_enough() and has_accepted_enough()
   }
@@ -175,7 +186,7 @@ fn Rangefinder.find_distance(edit self) -> Position fails Refusal {
 
     if required_tone(windows, seen) is some(tone) {
       if verdict.is_contradictory(windows) { fail :disagreement }
-      windows[Int(tone)] = @read(tone, edit seen)
+      windows[Int(tone)] = @read(tone, edit seen, edit taken)
       continue
     }
 
@@ -187,7 +198,7 @@ fn Rangefinder.find_distance(edit self) -> Position fails Refusal {
       :contradictory => fail :disagreement
       :doubtful(slot) => {
         tone = nearest_unread(windows, slot) else fail :ambiguous
-        windows[Int(tone)] = @read(tone, edit seen)
+        windows[Int(tone)] = @read(tone, edit seen, edit taken)
       }
     }
   }
@@ -239,7 +250,8 @@ fn nearest_unread(windows: Windows, slot: verdict.Slot) -> Tone? {
 }
 
 // Reads one tone, and narrows `seen` to the brightness that fits its echo too.
-fn Rangefinder.read(edit self, tone: Tone, edit seen: Seen) -> Window fails Refusal {
+fn Rangefinder.read(edit self, tone: Tone, edit seen: Seen, edit taken: Taken) -> Window
+    fails Refusal {
   claim every Instrument.shoot(shot, _) returned _ { shot == tone }
   claim if succeeds { reference.window(tone) returned _ }
   claim keeps_new_references(@references)
@@ -261,6 +273,7 @@ fn Rangefinder.read(edit self, tone: Tone, edit seen: Seen) -> Window fails Refu
 
   // A later echo may be faint because a leaf's cancels it, so that's looked for first.
   internal = @fresh_reference(tone, echo.sample)
+  taken[Int(tone)] = Reading { echo, internal }
   possible = brightness.of(echo, internal)
   seen.possible = seen.possible.overlap(possible) else fail :leaf_in_beam
   seen.dimmest = min(seen.dimmest, possible.least)

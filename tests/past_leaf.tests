@@ -1,0 +1,129 @@
+// Measures past a leaf on the simulator, using only what an importer can see.
+import random
+import rangefinder { Range, Sighting }
+import ../helpers { Rig, glowing, is_near, wall }
+import ../instrument { Tone }
+import ../simulator { Surface }
+
+// The wall takes the part of the beam that the leaf leaves.
+fn shaded(share: F64, leaf: F64 = 6_480.0, target: F64 = 42_137.0) -> List<Surface> {
+  [
+    Surface { millimeters: target, share: 1.0 - share },
+    Surface { millimeters: leaf, reflectance: 0.2, share },
+  ]
+}
+
+fn is_behind(sighting: Sighting, target: Int, leaf: Int) -> Bool {
+  sighting is :behind_leaf(far, near) and is_near(far, target, 3) and is_near(near, leaf, 3)
+}
+
+fn is_shared(sighting: Sighting, expected: Int) -> Bool {
+  sighting is :shared(distance) and is_near(distance, expected, 3)
+}
+
+fn is_lone(sighting: Sighting, expected: Int) -> Bool {
+  sighting is :lone(distance) and is_near(distance, expected, 3)
+}
+
+test "a wall behind a leaf takes sixteen shots at first, and eight while the references last" {
+  var rig = Rig(shaded(0.02), seed: each(0..20))
+  expect is_behind(rig.measure_past_leaf(), 42_137, 6_480) and rig.last_shots == 16
+  expect is_behind(rig.measure_past_leaf(), 42_137, 6_480) and rig.last_shots == 8
+  expect rig.measure() fails :leaf_in_beam
+  expect rig.last_shots == 2
+}
+
+test "the target is the farther surface, even if the leaf is brighter or nearer than the range" {
+  var rig = Rig(shaded(0.1), seed: each(0..20))
+  range = Range { nearest: each(0, 20_000) }
+  expect is_behind(rig.measure_past_leaf(range), 42_137, 6_480)
+}
+
+test "a target outside the range is refused, and the leaf isn't given in its place" {
+  var rig = Rig(shaded(0.1))
+  (range, reason) = each(
+    (Range { farthest: 40_000 }, rangefinder.Refusal.too_far),
+    (Range { nearest: 50_000 }, rangefinder.Refusal.too_near),
+  )
+
+  expect rig.measure_past_leaf(range) fails reason
+}
+
+test "a surface that's far brighter than the other is shared, even if it's the leaf" {
+  (share, brighter) = each((0.002, 42_137), (0.35, 6_480))
+  var rig = Rig(shaded(share), seed: each(0..20))
+  expect is_shared(rig.measure_past_leaf(), brighter)
+}
+
+test "a shared distance outside the range is refused" {
+  var rig = Rig(shaded(0.35))
+  expect rig.measure_past_leaf(Range { nearest: 20_000 }) fails :too_near
+  rig = Rig(shaded(0.002))
+  expect rig.measure_past_leaf(Range { farthest: 40_000 }) fails :too_far
+}
+
+test "equal echoes are both placed, if they cancel at 10 MHz or are as close as ivy" {
+  (target, leaf) = each((30_000, 22_650), (42_000, 41_700))
+  var rig = Rig([glowing(target, 1_000.0), glowing(leaf, 1_000.0)], seed: each(0..20))
+  expect is_behind(rig.measure_past_leaf(), target, leaf) and rig.last_shots == 16
+}
+
+test "a clear wall is lone, in ten shots at first and five while the references last" {
+  var rig = Rig([wall(42_000)])
+  expect is_lone(rig.measure_past_leaf(), 42_000) and rig.last_shots == 10
+  expect is_lone(rig.measure_past_leaf(), 42_000) and rig.last_shots == 5
+  expect rig.measure_past_leaf(Range { nearest: 42_010 }) fails :too_near
+  expect rig.measure_past_leaf(Range { farthest: 41_990 }) fails :too_far
+}
+
+test "the sky is refused after one shot" {
+  var rig = Rig([])
+  expect rig.measure_past_leaf() fails :too_faint
+  expect rig.last_shots == 1
+}
+
+test "a target past 100 m is too far, though the leaf is in range" {
+  var rig = Rig([glowing(110_000, 500.0), glowing(30_000, 1_000.0)])
+  expect rig.measure_past_leaf() fails :too_far
+}
+
+test "if nothing is placed, the refusal is the ordinary measurement's" {
+  var rig = Rig([glowing(42_137, 1_000.0), glowing(18_300, 1_000.0), glowing(6_480, 1_000.0)])
+  expect rig.measure_past_leaf() fails :leaf_in_beam
+  rig = Rig([wall(868_526, reflectance: 300.0)])
+  expect rig.measure_past_leaf() fails :disagreement
+}
+
+test "no slip puts a clear wall behind a leaf, or over 25 mm out" {
+  tone = each(Tone.all)
+  for slip in 0..65_536 by 50 {
+    var rig = Rig([wall(42_000)])
+    rig.simulator.slips[tone] = u16(slip)
+    sighting = rig.measure_past_leaf() catch _ { continue }
+    expect sighting is :lone(distance) | :shared(distance) and is_near(distance, 42_000, 25)
+  }
+}
+
+test "most walls are found past a leaf, and no distance is wrong" {
+  set_time_limit(120s)
+  (least, most, needed) = each((0.01, 0.1, 1_800), (0.1, 0.5, 1_500))
+  var rng = random.new(1), found = 0
+  for seed in 0..2_000 {
+    target = rng.between(10_000, 60_000)
+    leaf = rng.between(1_000, target - 500)
+    var rig = Rig(shaded(least + (most - least) * rng.float(), F64(leaf), F64(target)), seed)
+    sighting = rig.measure_past_leaf() catch _ { continue }
+    match sighting {
+      :behind_leaf(far, near) => {
+        expect is_near(far, target, 25) and is_near(near, leaf, 25)
+        found += 1
+      }
+      :lone(distance) | :shared(distance) => {
+        expect is_near(distance, target, 25) or is_near(distance, leaf, 25)
+        if is_near(distance, target, 25) { found += 1 }
+      }
+    }
+  }
+
+  expect found >= needed
+}
