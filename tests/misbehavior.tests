@@ -1,5 +1,6 @@
 // Runs the driver against instruments that misbehave, using only what an importer can see.
 import rangefinder { Rangefinder }
+import ../helpers { glowing }
 import ../instrument { Beam, Instrument, Sample, Tone }
 import ../simulator { Simulator, Surface }
 
@@ -40,6 +41,17 @@ Tampered is Instrument {
 fn outcome(edit instrument: Tampered) -> Text {
   var driver = Rangefinder()
   text = with Instrument = edit instrument { "{driver.measure()}" } catch refusal { refusal.name }
+  if instrument.simulator.is_laser_on { panic("the laser was left on") }
+  text
+}
+
+// Returns what's seen past a leaf, or the refusal, as text.
+fn outcome_past_leaf(edit instrument: Tampered) -> Text {
+  var driver = Rangefinder()
+  text = with Instrument = edit instrument { "{driver.measure_past_leaf()}" } catch refusal {
+    refusal.name
+  }
+
   if instrument.simulator.is_laser_on { panic("the laser was left on") }
   text
 }
@@ -86,4 +98,89 @@ test "the laser ends up off, whatever the instrument answers" (rounds: u8) {
     _ = driver.measure() catch _ { 0 }
     expect Instrument.laser_on.calls.size == round and Instrument.laser_off.calls.size == round
   }
+}
+
+test "a fault at any shot stops a measurement past a leaf" {
+  var instrument = behind_leaf()
+  shots = each(0..16)
+  instrument.simulator.breaks_after = shots
+  expect outcome_past_leaf(edit instrument) == "instrument_fault"
+  expect instrument.simulator.shots == shots
+}
+
+// An ordinary measurement refuses this after four shots.
+fn behind_leaf() -> Tampered {
+  Tampered { simulator: Simulator([glowing(42_137, 1_000.0), glowing(6_480, 570.0)]) }
+}
+
+test "a restart past a leaf is only refused between an echo and its reference" {
+  var instrument = behind_leaf()
+  shots = each(1..16)
+  instrument.restarts_after = shots
+  expected = if shots % 2 == 0 { ("behind_leaf(42137, 6480)", 16) } else { ("drifting", shots + 1) }
+  expect (outcome_past_leaf(edit instrument), instrument.simulator.shots) == expected
+}
+
+test "what a saturated sample says makes no difference past a leaf" (
+  strength: Saturated,
+  lag: u16,
+) {
+  // The echoes cancel at 10 MHz, so a later tone saturates as well as the first.
+  simulator = Simulator([glowing(30_000, 9_000.0), glowing(22_650, 9_000.0)])
+  var honest = Tampered { simulator }, lying = Tampered { simulator, saturated: (strength, lag) }
+  expect outcome_past_leaf(edit honest) == "behind_leaf(30000, 22650)"
+  expect outcome_past_leaf(edit lying) == "behind_leaf(30000, 22650)"
+  expect lying.simulator.shots == honest.simulator.shots > 18
+}
+
+test "an echo that's too bright for the attenuator stops a measurement past a leaf" {
+  var instrument = behind_leaf()
+  instrument.changes_after = 8
+  instrument.later_scene = [glowing(600, 1e9)]
+  expect outcome_past_leaf(edit instrument) == "too_bright"
+  expect instrument.simulator.shots == 12
+}
+
+test "a reference that's too faint at a fine tone stops a measurement past a leaf" {
+  var instrument = behind_leaf()
+  instrument.simulator.internal_strength = 340
+  expect outcome_past_leaf(edit instrument) == "bad_reference"
+  expect instrument.simulator.shots == 16
+}
+
+// One tone saturates with no attenuation, and is weak with any.
+type Flickering { simulator: Simulator, tone: Tone, shots: List<(Tone, Beam)> = [] }
+
+Flickering is Instrument {
+  fn laser_on(edit self) -> Instrument.laser_on {
+    with Instrument = edit @simulator { Instrument.laser_on() }
+  }
+
+  fn laser_off(edit self) {
+    with Instrument = edit @simulator { Instrument.laser_off() }
+  }
+
+  fn shoot(edit self, tone: Tone, beam: Beam) -> Instrument.shoot {
+    @shots.push((tone, beam))
+    answer = with Instrument = edit @simulator { Instrument.shoot(tone, beam) }
+    :sample(sample) = answer else return answer
+    if tone != @tone or beam == :internal { return answer }
+    :sample(Sample { ..sample, strength: if beam == :outside(0) { 4_095 } else { 400 } })
+  }
+}
+
+test "an echo that's weak one step after it saturated is refused at once, at any tone" {
+  tone = each(Tone.all)
+  var driver = Rangefinder(), device = Flickering { simulator: behind_leaf().simulator, tone }
+  with Instrument = edit device { expect driver.measure_past_leaf() fails :leaf_in_beam }
+  expect device.shots.last() == (tone, Beam.outside(1)) and not device.simulator.is_laser_on
+  expect device.shots.count(shot => shot.0 == tone) == 3
+}
+
+test "that's also so if the tones before it disagreed" {
+  var simulator = Simulator([wall])
+  simulator.slips = Map.of_pairs([(Tone.mhz_10, u16(21_000)), (Tone.mhz_84, u16(33_000))])
+  var driver = Rangefinder(), device = Flickering { simulator, tone: :mhz_27 }
+  with Instrument = edit device { expect driver.measure_past_leaf() fails :leaf_in_beam }
+  expect device.shots.last() == (Tone.mhz_27, Beam.outside(1))
 }

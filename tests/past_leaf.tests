@@ -127,3 +127,69 @@ test "most walls are found past a leaf, and no distance is wrong" {
 
   expect found >= needed
 }
+
+test "references are shared with ordinary measurements, and measured again once they're stale" {
+  var rig = Rig([wall(42_000)])
+  _ = rig.measure()
+  rig.simulator.scene = shaded(0.02)
+  expect is_behind(rig.measure_past_leaf(), 42_137, 6_480) and rig.last_shots == 11
+  match each(0..3) {
+    0 => rig.simulator.wait(31s)
+    1 => rig.simulator.millidegrees += 600
+    else => rig.simulator.restart(60.0)
+  }
+
+  expect is_behind(rig.measure_past_leaf(), 42_137, 6_480) and rig.last_shots == 16
+  rig.simulator.scene = [wall(42_000)]
+  expect is_near(rig.measure(), 42_000, 1) and rig.last_shots == 5
+}
+
+test "an echo under 100 is refused if there's no sign of a leaf before it" {
+  var rig = Rig([glowing(42_000, 115.0)])
+  expect rig.measure_past_leaf() fails :too_faint
+  expect rig.last_shots == 10
+}
+
+test "ambiguous tones give a shared distance if a pair fits, and are otherwise still refused" {
+  var rig = Rig([wall(95_000, reflectance: 0.25), glowing(95_000 - 7_350, 8.0)])
+  rig.simulator.slips[:mhz_678] = 3_000
+  var ordinary = copy rig
+  expect ordinary.measure() fails :ambiguous
+  expect is_shared(rig.measure_past_leaf(), 95_000) and rig.last_shots == 16
+
+  rig = Rig([glowing(42_000, 150.0)])
+  rig.simulator.internal_strength = 400
+  rig.simulator.slips[:mhz_10] = 20_000
+  expect rig.measure_past_leaf() fails :ambiguous
+  expect rig.last_shots == 16
+}
+
+test "it ends as an ordinary measurement, in the same shots, unless that could be a pair" (
+  seed: u32,
+) {
+  var rng = random.new(seed), rig = Rig([], seed)
+  for _ in 0..5 {
+    rig.simulator.scene = List.filled_by(rng.between(0, 3), _ => {
+      glowing(rng.below(130_000), 10.0 * 1e4.pow(rng.float()))
+    })
+
+    rig.simulator.slips.clear()
+    if rng.chance(0.3) {
+      rig.simulator.slips[Tone.all[rng.below(8)]] = u16.wrap(rng.next())
+    }
+
+    rig.simulator.wait(rng.below(20) * 1s)
+    range = Range { nearest: rng.below(20_000) }
+
+    var ordinary = copy rig
+    expected = "lone({ordinary.measure(range)})" catch refusal { refusal.name }
+    outcome = "{rig.measure_past_leaf(range)}" catch refusal { refusal.name }
+    expect if expected is "leaf_in_beam" | "disagreement" | "ambiguous" {
+      not outcome.starts_with("lone") and rig.last_shots >= max(ordinary.last_shots, 8)
+    } else {
+      outcome == expected
+        and rig.last_shots == ordinary.last_shots
+        and rig.driver == ordinary.driver
+    }
+  }
+}
