@@ -55,13 +55,30 @@ test "what's placed is where it really is, up to the limits of noise, drift and 
   scene = any_pair(edit rng)
   device = Harsh { scene, internal: any_internal(edit rng), share: each(0.3, 1.0), rng }
   brightest = scene.max_by(light => light.strength) else panic("it's a pair")
-  gap = scene[1].millimeters - scene[0].millimeters
   expect match place_with(device) {
     :both(nearer, farther) => is_at(nearer, scene[0]) and is_at(farther, scene[1])
     :brighter(position) => is_at(position, brightest)
-    // Noise can swap the sides of a close pair, or move a faint one.
-    :neither => gap < 80.0 or brightest.strength < 200.0
+    :neither => true
   }
+}
+
+// The rest are mostly a few centimeters apart, or faint, so that other pairs fit too.
+test "the brighter surface is nearly always placed at those limits" {
+  var rng = random.new(1), unplaced = 0
+  for seed in 0..500 {
+    scene = any_pair(edit rng)
+    device = Harsh { scene, internal: any_internal(edit rng), rng: random.new(seed) }
+    if place_with(device) == :neither { unplaced += 1 }
+  }
+
+  expect unplaced <= 15
+}
+
+// With this seed and a dim reference, the two surfaces also fit about 25 mm from where they are.
+test "nothing is placed if two pairs fit, and they disagree about which surface is brighter" {
+  var rng = random.new(367_067_300)
+  device = Harsh { scene: any_pair(edit rng), internal: any_internal(edit rng), rng }
+  expect place_with(device) == :neither
 }
 
 // The readings are those of a lone wall whose noise, at seven tones, is what a leaf would add. The

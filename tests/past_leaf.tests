@@ -150,6 +150,12 @@ test "an echo under 100 is refused if there's no sign of a leaf before it" {
   expect rig.last_shots == 10
 }
 
+test "so are two equal echoes that cancel at the first tone" {
+  var rig = Rig([glowing(70_500, 1_000.0), glowing(10_000, 1_000.0)])
+  expect rig.measure_past_leaf() fails :too_faint
+  expect rig.last_shots == 1
+}
+
 test "ambiguous tones give a shared distance if a pair fits, and are otherwise still refused" {
   var rig = Rig([wall(95_000, reflectance: 0.25), glowing(95_000 - 7_350, 8.0)])
   rig.simulator.slips[:mhz_678] = 3_000
