@@ -14,6 +14,75 @@ pub type Sighting =
 // apply to that leaf.
 pub fn Rangefinder.measure_past_leaf(edit self, range: Range = Range {}) -> Sighting fails Refusal
     uses instrument.Instrument {
+  // **The ordinary measurement's distance** is a lone answer, with all of its promises.
+  claim every Rangefinder.find_distance(_, _) returned distance {
+    if distance < range.nearest {
+      fails :too_near
+    } else if distance > range.farthest {
+      fails :too_far
+    } else {
+      succeeds and result is :lone(given) and given == distance
+    }
+  }
+
+  claim if succeeds and result is :lone(distance) {
+    is_accurate(distance) and has_read_enough() and has_accepted_enough()
+  }
+
+  // **What's placed** is the answer, and the range only applies to the target.
+  claim every placing.place(_) returned placed {
+    match placed {
+      :both(_, target) | :brighter(target) if target < range.nearest => fails :too_near
+      :both(_, target) | :brighter(target) if target > range.farthest => fails :too_far
+      :both(nearer, farther) =>
+        succeeds and result is :behind_leaf(target, leaf) and (leaf, target) == (nearer, farther)
+      :brighter(brighter) => succeeds and result is :shared(distance) and distance == brighter
+      :neither => fails
+    }
+  }
+
+  claim if fails reason {
+    not placing.place returned :neither or Rangefinder.find_distance failed reason
+  }
+
+  claim if succeeds {
+    match result {
+      :lone(distance) | :shared(distance) => range.nearest <= distance <= range.farthest
+      :behind_leaf(target, leaf) => range.nearest <= target <= range.farthest and leaf < target
+    }
+  }
+
+  claim if succeeds and result is not :lone(_) { placing.place returned _ }
+
+  // **A pair is only judged** on all eight tones, each with an unsaturated echo and a fresh
+  // reference.
+  claim before placing.place(readings) {
+    every tone: Tone {
+      is_reading_of(tone, readings[Int(tone)], old @references[Int(tone)])
+    }
+  }
+
+  // **No tone** is read twice, and no shot follows a distance or a refusal that no pair explains.
+  claim before Attenuator.catch_echo(_, tone) { is_unread(tone) }
+  claim before Instrument.shoot(_, _) { not Rangefinder.find_distance returned _ }
+  claim before Instrument.shoot(_, _) {
+    every Rangefinder.find_distance(_, _) failed reason {
+      reason is :leaf_in_beam | :disagreement | :ambiguous
+    }
+  }
+
+  // **Each usable reference** is kept for either kind of measurement, and no other is.
+  claim keeps_new_references(@references)
+  claim are_kept_or_new(@references, old @references)
+
+  // **The laser** is on for every shot, and off after every outcome.
+  claim before Instrument.shoot(_, _) {
+    Instrument.laser_on returned :ready and Instrument.laser_off never called
+  }
+
+  claim after Instrument.laser_on() returned _ { Instrument.laser_off called }
+  claim terminates
+
   match @survey() {
     :settled(distance) => :lone(range.check(distance))
     :unsettled(refusal, readings) => match placing.place(readings) {
@@ -32,34 +101,46 @@ fn Rangefinder.survey(edit self) -> Survey fails Refusal {
   _laser = Laser {}
   if Instrument.laser_on() is :fault { fail :instrument_fault }
 
-  var taken: Taken = [none; slot_count]
+  var taken = Taken {}
   distance = @find_distance(edit taken) catch refusal {
     if not could_be_pair(refusal, taken) { fail refusal }
-    readings = arrays.map(Tone.all, tone => taken[Int(tone)] else @read_any_echo(tone))
-    return :unsettled(refusal, readings)
+    for slot, tone in Tone.all {
+      invariant every done in 0..slot { taken.readings[done] is not none }
+      invariant are_real_readings(taken, old @references) and covers_every_shot(taken)
+      invariant keeps_new_references(@references) and are_kept_or_new(@references, old @references)
+
+      if taken.readings[slot] is none { taken.readings[slot] = @read_any_echo(tone) }
+    }
+
+    return :unsettled(refusal, taken.all_eight())
   }
 
   :settled(distance)
 }
 
-// An echo that's weak one step after it saturated is also `leaf_in_beam`. That leaves the readings
-// even, and can't come from a pair that holds still.
+// `leaf_in_beam` can also mean that an echo was weak one step after it saturated, which no pair
+// that holds still could cause.
 fn could_be_pair(refusal: Refusal, taken: Taken) -> Bool {
-  refusal is :disagreement | :ambiguous or refusal is :leaf_in_beam and is_uneven(taken)
-}
-
-fn is_uneven(taken: Taken) -> Bool {
-  var possible = brightness.unknown
-  for slot in 0..slot_count {
-    Reading { echo, internal } = taken[slot] else continue
-    possible = possible.overlap(brightness.of(echo, internal)) else return true
-  }
-
-  false
+  refusal is :disagreement | :ambiguous or refusal is :leaf_in_beam and taken.is_uneven
 }
 
 // Reads a tone however faint its echo is, since two echoes can cancel.
 fn Rangefinder.read_any_echo(edit self, tone: Tone) -> Reading fails Refusal {
+  claim every Instrument.shoot(shot, _) returned _ { shot == tone }
+  claim if succeeds { is_reading_of(tone, result, old @references[Int(tone)]) }
+  claim keeps_new_references(@references) and are_kept_or_new(@references, old @references)
+  claim every other: Tone {
+    other == tone or @references[Int(other)] == old @references[Int(other)]
+  }
+
   echo = @attenuator.catch_echo(tone)
   Reading { echo, internal: @fresh_reference(tone, echo.sample) }
+}
+
+fn Taken.all_eight(self) -> Readings {
+  proved require every slot in 0..slot_count { @readings[slot] is not none }
+  claim every slot in 0..slot_count { @readings[slot] == result[slot] }
+  claim never panics
+
+  arrays.map(@readings, reading => reading else panic("every tone has been read"))
 }

@@ -1,5 +1,5 @@
-// The terms that the claims on `measure` use. Each is about the calls made so far in one
-// measurement.
+// The terms that the claims on `measure` and `measure_past_leaf` use. Each is about the calls made
+// so far in one measurement.
 
 part of rangefinder
 
@@ -141,5 +141,24 @@ spec fn keeps_new_references(references: [Reference?; slot_count]) -> Bool {
     if beam is :internal and answer is :sample(internal) and 256 <= internal.strength < 4_095 {
       references[Int(tone)] == internal
     }
+  }
+}
+
+// The samples were taken at this tone, with that attenuation, and are fit to use together.
+spec fn is_reading_of(tone: Tone, reading: Reading, kept: Reference?) -> Bool {
+  Instrument.shoot(tone, :outside(reading.echo.attenuation)) returned :sample(reading.echo.sample)
+    and reading.echo.sample.strength < 4_095
+    and 256 <= reading.internal.strength < 4_095
+    and is_reference_for(tone, reading.echo.sample, reading.internal, kept)
+}
+
+spec fn is_unread(tone: Tone) -> Bool {
+  every Instrument.shoot(shot, _) returned _ { shot != tone }
+}
+
+spec fn are_kept_or_new(now: [Reference?; slot_count], kept: [Reference?; slot_count]) -> Bool {
+  every tone: Tone {
+    now[Int(tone)] == kept[Int(tone)]
+      or now[Int(tone)] is some(new) and Instrument.shoot(tone, :internal) returned :sample(new)
   }
 }

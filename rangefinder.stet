@@ -18,8 +18,8 @@ import ./refusal
 import ./unwrap { Position, Window, Windows, has_candidate, slot_count }
 import ./verdict
 
-// This covers the whole driver, which has no explicit panics. `must not panic` would ask the same
-// of whoever provides the instrument.
+// This covers the whole driver, whose one explicit panic is proved never to happen.
+// `must not panic` would ask the same of whoever provides the instrument.
 must only panic explicitly
 
 pub type Refusal = refusal.Refusal
@@ -151,7 +151,7 @@ pub fn Rangefinder.measure(edit self, range: Range = Range {}) -> Millimeters fa
   _laser = Laser {}
   if Instrument.laser_on() is :fault { fail :instrument_fault }
 
-  var taken: Taken = [none; slot_count]
+  var taken = Taken {}
   range.check(@find_distance(edit taken))
 }
 
@@ -165,15 +165,22 @@ fn Range.check(self, distance: Position) -> Millimeters fails Refusal {
 unique type Laser {} cleanup Instrument.laser_off()
 
 // The samples behind each tone that has been read, even if they led to a refusal.
-type Taken = [Reading?; slot_count]
+type Taken {
+  readings: [Reading?; slot_count] = [none; slot_count],
+  // No lone surface could have given their strengths.
+  is_uneven: Bool = false,
+}
 
 fn Rangefinder.find_distance(edit self, edit taken: Taken) -> Position fails Refusal {
+  proved require taken == Taken {}
   claim if succeeds {
     is_accurate(result) and has_read_enough() and has_accepted_enough()
   }
 
   claim if fails reason { is_true_reason(reason) }
-  claim keeps_new_references(@references)
+  claim keeps_new_references(@references) and are_kept_or_new(@references, old @references)
+  claim are_real_readings(taken, old @references)
+  claim if fails reason and could_be_pair(reason, taken) { covers_every_shot(taken) }
 
   var windows: Windows = [none; slot_count], seen = Seen {}
   loop {
@@ -182,6 +189,8 @@ fn Rangefinder.find_distance(edit self, edit taken: Taken) -> Position fails Ref
     invariant is_between_tones() and keeps_new_references(@references)
     invariant seen.has_weak_sample or are_all_strong()
     invariant seen.possible == brightness.unknown or reference.window called
+    invariant are_real_readings(taken, old @references) and covers_every_shot(taken)
+    invariant are_kept_or_new(@references, old @references) and not taken.is_uneven
     decreases windows.count(window => window is none)
 
     if required_tone(windows, seen) is some(tone) {
@@ -273,9 +282,13 @@ fn Rangefinder.read(edit self, tone: Tone, edit seen: Seen, edit taken: Taken) -
 
   // A later echo may be faint because a leaf's cancels it, so that's looked for first.
   internal = @fresh_reference(tone, echo.sample)
-  taken[Int(tone)] = Reading { echo, internal }
+  taken.readings[Int(tone)] = Reading { echo, internal }
   possible = brightness.of(echo, internal)
-  seen.possible = seen.possible.overlap(possible) else fail :leaf_in_beam
+  seen.possible = seen.possible.overlap(possible) else {
+    taken.is_uneven = true
+    fail :leaf_in_beam
+  }
+
   seen.dimmest = min(seen.dimmest, possible.least)
   seen.brightest = max(seen.brightest, possible.most)
   seen.likely = seen.likely?.overlap(brightness.likely(echo, internal))

@@ -35,3 +35,13 @@ spec fn holds_the_brightness(seen: Brightness) -> Bool {
     if could_give_every_echo(truth) { seen.least <= truth <= seen.most }
   }
 }
+
+spec fn are_real_readings(taken: Taken, kept: [Reference?; slot_count]) -> Bool {
+  every tone: Tone {
+    if taken.readings[Int(tone)] is some(reading) { is_reading_of(tone, reading, kept[Int(tone)]) }
+  }
+}
+
+spec fn covers_every_shot(taken: Taken) -> Bool {
+  every Instrument.shoot(tone, _) returned _ { taken.readings[Int(tone)] is not none }
+}
