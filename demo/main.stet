@@ -1,5 +1,5 @@
 // Surveys a ruin in a forest with the simulated instrument.
-import rangefinder { Range, Rangefinder }
+import rangefinder { Range, Rangefinder, Sighting }
 import ../instrument { Instrument }
 import ../simulator { Simulator, Surface }
 
@@ -9,7 +9,28 @@ fn sight(label: Str, edit driver: Rangefinder, edit device: Simulator, range: Ra
     ("{driver.measure(range)} mm") catch refusal { "refused: {refusal}" }
   }
 
-  shots = (device.shots - shots_before).with_noun("shot", "shots")
+  report(label, device.shots - shots_before, outcome)
+}
+
+fn sight_past_leaf(label: Str, edit driver: Rangefinder, edit device: Simulator) {
+  shots_before = device.shots
+  outcome = with Instrument = edit device {
+    describe(driver.measure_past_leaf()) catch refusal { "refused: {refusal}" }
+  }
+
+  report(label, device.shots - shots_before, outcome)
+}
+
+fn describe(sighting: Sighting) -> Text {
+  match sighting {
+    :lone(distance) => "{distance} mm"
+    :behind_leaf(target, leaf) => "{target} mm, behind a leaf at {leaf} mm"
+    :shared(distance) => "{distance} mm, which may be the leaf"
+  }
+}
+
+fn report(label: Str, shot_count: Int, outcome: Str) {
+  shots = shot_count.with_noun("shot", "shots")
   Console.print("{label.pad_end(30)} {shots.pad_start(8)}  {outcome}")
 }
 
@@ -23,6 +44,10 @@ fn main() {
 
   device.scene = [Surface { ..wall, share: 0.98 }, Surface { ..leaf, share: 0.02 }]
   sight("A leaf's edge in the beam", edit driver, edit device)
+  sight_past_leaf("Measured past the leaf", edit driver, edit device)
+
+  device.scene = [Surface { ..wall, share: 0.65 }, Surface { ..leaf, share: 0.35 }]
+  sight_past_leaf("Past a much brighter leaf", edit driver, edit device)
 
   device.scene = [leaf]
   sight("The leaf hides the wall", edit driver, edit device, Range { nearest: 20_000 })
