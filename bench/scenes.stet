@@ -23,7 +23,7 @@ pub table Kind | leaves: Int | slips: Int | nearest: Int | farthest: Int | sprea
 }
 
 // A surface whose unattenuated echo has about this strength.
-fn surface(millimeters: Int, strength: F64) -> simulator.Surface {
+pub fn surface(millimeters: Int, strength: F64) -> simulator.Surface {
   distance = F64(millimeters)
   simulator.Surface {
     millimeters: distance,
