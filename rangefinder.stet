@@ -202,6 +202,9 @@ fn Rangefinder.find_distance(edit self, edit taken: Taken) -> Position fails Ref
     match verdict.judge(windows, may_outvote: not seen.could_hide_leaf()) {
       :settled(fix) => {
         proof is_accurate_if_near_truth(fix.millimeters, windows)
+        prove not seen.has_weak_sample or reference.window(sixth_tone) returned _
+        prove fix.accepted.count(window => window is not none)
+          >= if seen.has_weak_sample { 6 } else { 5 }
         return fix.millimeters
       }
       :contradictory => fail :disagreement
