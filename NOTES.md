@@ -38,4 +38,6 @@ These hold for both ways to measure, the ordinary one and past a leaf.
 - A surface is placed at a distance only if some pair fits, and every pair that fits has that surface within 25 mm of it. One that seems under a tenth as bright as the other is never placed.
 - If both are placed, the answer is the farther, behind a leaf at the nearer. If only the brighter is, it's shared. Otherwise it's the refusal that the ordinary measurement would have given.
 - The range applies only to the target, or to the one distance of a lone or shared answer. The other surface is never given in its place.
-- The answer comes within a tenth of a second of the last shot.
+- A shared distance needs every fitting pair's brighter surface to be within 25 mm of it. So if two are about equally bright and only one can be placed, it's refused.
+- The distances, and how bright each surface seems, are those of a least-squares fit that starts from a fitting pair.
+- The answer comes within a tenth of a second of the last shot. To keep to that, a surface is left unplaced if the search runs out of time, or if a rival pair is too near the edge of fitting to tell.
