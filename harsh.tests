@@ -4,7 +4,7 @@ import math { tau }
 import random
 import ./attenuator { Echo }
 import ./instrument { Beam, Instrument, Sample, Tone }
-import ./observation { Reading }
+import ./observation { Reading, Readings }
 
 // A surface, and the strength of its unattenuated echo.
 pub data Light { millimeters: F64, strength: F64 }
@@ -55,7 +55,7 @@ fn Harsh.sample(edit self, tone: Tone, beam: Beam) -> Sample {
 }
 
 // Reads a tone with the least attenuation that doesn't saturate.
-pub fn Harsh.read(edit self, tone: Tone) -> Reading {
+fn Harsh.read(edit self, tone: Tone) -> Reading {
   for attenuation in 0..=15 {
     sample = @sample(tone, :outside(attenuation))
     if sample.is_saturated() { continue }
@@ -63,6 +63,12 @@ pub fn Harsh.read(edit self, tone: Tone) -> Reading {
   }
 
   panic("the scene is too bright")
+}
+
+pub fn Harsh.read_all(edit self) -> Readings {
+  var readings = [@read(Tone.all[0]); 8]
+  for slot in 1..8 { readings[slot] = @read(Tone.all[slot]) }
+  readings
 }
 
 // Returns a leaf and then a wall, within 120 m. Half of the gaps are drawn by their number of

@@ -44,6 +44,17 @@ pub fn Observation.new(tone: Tone, reading: Reading) -> Observation {
   }
 }
 
+pub type Observations = [Observation; slot_count]
+
+pub fn of_each(readings: Readings) -> Observations {
+  var observations = [Observation(Tone.all[0], readings[0]); slot_count]
+  for slot in 1..slot_count {
+    observations[slot] = Observation(Tone.all[slot], readings[slot])
+  }
+
+  observations
+}
+
 pub fn Observation.echo(self) -> Wave { Wave { x: @brightness, y: 0.0 } }
 
 // Returns how much brighter than the measured echo the true one could be.

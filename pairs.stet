@@ -5,11 +5,9 @@
 
 import math { pi }
 import ./mixes { Mix, Mixes }
-import ./observation { Observation }
+import ./observation { Observation, Observations }
 import ./unwrap { search_end, slot_count }
 import ./wave { Wave }
-
-pub type Observations = [Observation; slot_count]
 
 pub data Source { millimeters: F64, brightness: F64 }
 pub data Pair { brighter: Source, fainter: Source }

@@ -1,12 +1,9 @@
-import arrays
 import math { tau }
 import random
 import ./harsh { Harsh, Light, any_internal, any_pair }
 import ./instrument { Tone }
 
-fn observe(edit device: Harsh) -> Observations {
-  arrays.map(Tone.all, tone => Observation(tone, device.read(tone)))
-}
+fn observe(edit device: Harsh) -> Observations { observation.of_each(device.read_all()) }
 
 fn search_of(take scene: List<Light>) -> Search {
   var device = Harsh { scene, rng: random.new(1), share: 0.2 }

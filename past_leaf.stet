@@ -142,5 +142,10 @@ fn Taken.all_eight(self) -> Readings {
   claim every slot in 0..slot_count { @readings[slot] == result[slot] }
   claim never panics
 
-  arrays.map(@readings, reading => reading else panic("every tone has been read"))
+  var readings = [@readings[0] else panic("every tone has been read"); slot_count]
+  for slot in 1..slot_count {
+    readings[slot] = @readings[slot] else panic("every tone has been read")
+  }
+
+  readings
 }

@@ -1,10 +1,9 @@
 // Decides which of two surfaces in the beam can be given a distance.
 
-import arrays
 import ./instrument { Tone }
 import ./lone
-import ./observation { Observation, Readings }
-import ./pairs { Observations, Pair, Search, Source, Span }
+import ./observation { Observations, Readings }
+import ./pairs { Pair, Search, Source, Span }
 import ./unwrap { Position, search_end }
 
 pub type Placed = both(nearer: Position, farther: Position) | brighter(Position) | neither
@@ -36,7 +35,7 @@ pub fn place(readings: Readings) -> Placed {
   claim keeps_lone_surface(result, readings)
   claim if result is :both(nearer, farther) { nearer < farther }
 
-  observations = arrays.map(Tone.all, tone => Observation(tone, readings[Int(tone)]))
+  observations = observation.of_each(readings)
   var search = Search(observations)
   :pair(fitting) = search.find((_, _) => false) else return :neither
 

@@ -1,9 +1,7 @@
 import random
 import ./harsh { Harsh, Light, any_internal, any_pair }
 
-fn place_with(take device: Harsh) -> Placed {
-  place(arrays.map(Tone.all, tone => device.read(tone)))
-}
+fn place_with(take device: Harsh) -> Placed { place(device.read_all()) }
 
 fn place_exactly(take scene: List<Light>) -> Placed {
   place_with(Harsh { scene, rng: random.new(1), share: 0.0 })
@@ -84,12 +82,11 @@ test "nothing is placed if two pairs fit, and they disagree about which surface 
 // The readings are those of a lone wall whose noise, at seven tones, is what a leaf would add. The
 // eighth is the bad frequency, and has all of the leaf's echo.
 fn leaf_mimic(wall: Light, leaf: Light, bad: Tone) -> Readings {
-  faint = Light(leaf.millimeters, 9.0)
-  arrays.map(Tone.all, tone => {
-    scene: List<Light> = [wall, if tone == bad { leaf } else { faint }]
-    var device = Harsh { scene, rng: random.new(1), share: 0.0 }
-    device.read(tone)
-  })
+  var good = Harsh { scene: [wall, Light(leaf.millimeters, 9.0)], rng: random.new(1), share: 0.0 }
+  var shaded = Harsh { ..good, scene: [wall, leaf] }
+  var readings = good.read_all()
+  readings[Int(bad)] = shaded.read_all()[Int(bad)]
+  readings
 }
 
 test "a lone wall with one bad frequency is never behind a leaf, whatever its noise mimics" {

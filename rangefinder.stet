@@ -7,7 +7,6 @@ pub module
 
 part past_leaf, promises, proofs/rangefinder
 
-import arrays
 import ./attenuator { Attenuator, good_strength, is_better_setting }
 import ./brightness { Brightness, Seen }
 import ./instrument { Instrument, Sample, Tone }
@@ -18,7 +17,7 @@ import ./refusal
 import ./unwrap { Position, Window, Windows, has_candidate, slot_count }
 import ./verdict
 
-// This covers the whole driver, whose one explicit panic is proved never to happen.
+// This covers the whole driver, whose explicit panics are proved never to happen.
 // `must not panic` would ask the same of whoever provides the instrument.
 must only panic explicitly
 
