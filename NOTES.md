@@ -1,12 +1,12 @@
 # Notes
 
 ## Open questions
-- **Should a pair be placed if a lone surface with one bad frequency could have given the same samples?** In a faint echo, noise can make the two alike. Rule 11 is taken to win, so that's never said to be behind a leaf. It's shared if the distance is right either way, and otherwise refused.
+- **What should a series give if its rounds found different surfaces?** A leaf that hides the wall for a round gives its own distance, so the ticket's mean could be meters from both. Rule 3 is taken to win, so that's refused as `leaf_in_beam`. The wall's rounds aren't picked out, since the ticket only skips refusals. A mean that's still within 25 mm of a surface is given, however wide the spread, so rule 1 is taken to be about each round.
 
 ## Rules that must always hold
-These hold for both ways to measure, the ordinary one and past a leaf.
+These hold for all three ways to measure: the ordinary one, past a leaf, and a series.
 
-1. I get a distance only when exactly one candidate in range agrees with every accepted frequency. Past a leaf, a candidate can be a pair of surfaces that fits all eight.
+1. I get a distance only when exactly one candidate in range agrees with every accepted frequency. Past a leaf, a candidate can be a pair of surfaces that fits all eight. In a series, that goes for each distance in the mean.
 2. For a lone surface within 120 m, one bad frequency never gives me a distance that's over 25 mm from the truth.
 3. When one leaf shares the beam with a wall within 120 m, and no frequency has slipped, I get a refusal or one real surface, and not a blend of the leaf and the wall. One real surface means within 25 mm of one.
 4. A saturated sample never contributes to a distance.
@@ -17,6 +17,8 @@ These hold for both ways to measure, the ordinary one and past a leaf.
 9. No distance rests on fewer than five frequencies, or on a reference under 256.
 10. Past a leaf, with one still leaf and a wall within 120 m, and no slip, every distance is within 25 mm of a real surface. Behind a leaf, the target is the wall, and the leaf is the leaf.
 11. A lone surface within 120 m is never said to be behind a leaf, or put over 25 mm out, even with one bad frequency.
+12. A series of one round gives the ordinary measurement's distance or refusal, in the same shots.
+13. A series never takes more rounds than I asked for.
 
 ## Other rules
 - At most one frequency is outvoted. That takes five that agree, and none is left out if either of two could be the bad one.
@@ -29,7 +31,7 @@ These hold for both ways to measure, the ordinary one and past a leaf.
 - An echo with a strength under 100 isn't used in an ordinary measurement. If that happens at any tone that's read, the measurement is refused. After the first tone, it may still take a shot for its reference, to tell `too_faint` from `leaf_in_beam`.
 - A reference is judged at each tone that's read, so one that's only under 256 at a fine tone is still refused.
 - A restart between two tones doesn't end a measurement, since each echo is corrected by a reference from its own start.
-- A refusal isn't retried. The attenuation and any usable references are kept for the next measurement.
+- A refusal isn't retried, though a series goes on to its next round. The attenuation and any usable references are kept for the next measurement.
 
 ## Other rules past a leaf
 - It begins as an ordinary measurement, and ends as one, in the same shots, unless that would be refused as `leaf_in_beam`, `disagreement` or `ambiguous`. Then it reads the tones that are left, none twice, and only judges once it has all eight.
@@ -37,7 +39,16 @@ These hold for both ways to measure, the ordinary one and past a leaf.
 - A pair is two still surfaces within 120 m, each of any brightness. It fits if it could have given all eight tones' lags and strengths, within the noise, drift and gain that README.md allows. No tone is outvoted.
 - A surface is placed at a distance only if some pair fits, and every pair that fits has that surface within 25 mm of it. One that seems under a tenth as bright as the other is never placed.
 - If both are placed, the answer is the farther, behind a leaf at the nearer. If only the brighter is, it's shared. Otherwise it's the refusal that the ordinary measurement would have given.
+- A pair isn't placed if a lone surface with one bad frequency could have given the same samples. It's shared if the distance is right either way, and otherwise refused.
 - The range applies only to the target, or to the one distance of a lone or shared answer. The other surface is never given in its place.
 - A shared distance needs every fitting pair's brighter surface to be within 25 mm of it. So if two are about equally bright and only one can be placed, it's refused.
 - The distances, and how bright each surface seems, are those of a least-squares fit that starts from a fitting pair.
 - The answer comes within a tenth of a second of the last shot. To keep to that, a surface is left unplaced if the search runs out of time, or if a rival pair is too near the edge of fitting to tell.
+
+## Other rules for a series
+- It has 1 to 20 rounds. Each is an ordinary measurement with the same range, attenuation and references, one straight after another.
+- It gives the mean of the rounds' distances, to the nearest millimeter with a half going up, how many there were, and the largest less the smallest.
+- A refused round is skipped, and isn't made up for. If every round was refused, the reason is the last one's.
+- `instrument_fault` or `bad_reference` ends it at once with that reason, even if earlier rounds gave distances.
+- The mean has to be within 15 mm of some round's distance, or 5 mm if that round had a weak echo or reference. Otherwise it's refused as `leaf_in_beam`. Rule 3 needs that, since a leaf that goes unnoticed can already put a round up to 10 mm from its surface, or 20 mm if it's weak.
+- That's only judged after the last round, since any round can move the mean or end the series.
