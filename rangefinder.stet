@@ -1,11 +1,11 @@
 // A driver for a phase-shift laser rangefinder that's used among leaves.
 //
-// Provide `instrument.Instrument`, keep one Rangefinder for it, and call `measure`, or
-// `measure_past_leaf`.
+// Provide `instrument.Instrument`, keep one Rangefinder for it, and call `measure`,
+// `measure_past_leaf` or `measure_series`.
 
 pub module
 
-part past_leaf, promises, proofs/rangefinder
+part past_leaf, series, promises, proofs/rangefinder
 
 import ./attenuator { Attenuator, good_strength, is_better_setting }
 import ./brightness { Brightness, Seen }
