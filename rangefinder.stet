@@ -147,11 +147,19 @@ pub fn Rangefinder.measure(edit self, range: Range = Range {}) -> Millimeters fa
     if @references[Int(tone)] is some(kept) { 256 <= kept.strength < 4_095 }
   }
 
+  @take_round(range).distance
+}
+
+// An ordinary measurement's distance, and whether any echo or reference behind it was weak.
+type Round { distance: Millimeters, is_weak: Bool }
+
+fn Rangefinder.take_round(edit self, range: Range) -> Round fails Refusal {
   _laser = Laser {}
   if Instrument.laser_on() is :fault { fail :instrument_fault }
 
   var taken = Taken {}
-  range.check(@find_distance(edit taken))
+  distance = range.check(@find_distance(edit taken))
+  Round { distance, is_weak: taken.has_weak_sample() }
 }
 
 fn Range.check(self, distance: Position) -> Millimeters fails Refusal {
@@ -168,6 +176,13 @@ type Taken {
   readings: [Reading?; slot_count] = [none; slot_count],
   // No lone surface could have given their strengths.
   is_uneven: Bool = false,
+}
+
+fn Taken.has_weak_sample(self) -> Bool {
+  @readings.any(slot => {
+    slot is some(reading)
+      and min(reading.echo.sample.strength, reading.internal.strength) < good_strength
+  })
 }
 
 fn Rangefinder.find_distance(edit self, edit taken: Taken) -> Position fails Refusal {

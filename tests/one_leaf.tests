@@ -172,3 +172,48 @@ test "no gap between one leaf and a wall gives a blend, at the limits of noise, 
 
   expect blends == []
 }
+
+// Each time that the laser is turned off, the next deceiver takes over.
+type Turns { devices: List<Deceiver>, done: Size = 0 }
+
+Turns is Instrument {
+  fn laser_on(self) -> Instrument.laser_on { :ready }
+
+  fn laser_off(edit self) { @done += 1 }
+
+  fn shoot(self, tone: Tone, beam: Beam) -> Instrument.shoot {
+    with Instrument = @devices[@done] { Instrument.shoot(tone, beam) }
+  }
+}
+
+// The leaf outshines the wall in some rounds and not in others, and each round is pulled as far as
+// it can be toward the other surface.
+test "no series gives a blend, at the limits of noise, drift and gain" {
+  set_time_limit(120s)
+  var rng = random.new(1), given = 0
+  for _ in 0..30_000 {
+    gap = 50.0 * 100.0.pow(rng.float().powi(4))
+    scene = Scene { leaf: 40_000.0, wall: 40_000.0 + gap, ratio: 1.0 }
+    (least, leaf_chance) = (if rng.chance(0.5) { 100.0 } else { 530.0 }, rng.float())
+    devices = List.filled_by(rng.between(2, 6), _ => {
+      (ratio, pull) = (2.0 * 10.0.pow(rng.float()), 30.0 * rng.float())
+      is_leaf = rng.chance(leaf_chance)
+      Deceiver {
+        scene: Scene { ..scene, ratio: if is_leaf { ratio } else { 1.0 / ratio } },
+        pretended: if is_leaf { scene.leaf + pull } else { scene.wall - pull },
+        faintest: least * 2.0.pow(rng.float().powi(3)),
+        internal: max(least, 270.0),
+      }
+    })
+
+    var driver = Rangefinder(), turns = Turns { devices }
+    series = with Instrument = edit turns { driver.measure_series(devices.size) } catch _ {
+      continue
+    }
+
+    expect not scene.is_blend(F64(series.mean))
+    given += 1
+  }
+
+  expect given >= 10_000
+}

@@ -1,7 +1,7 @@
 // Measures series on the simulator, using only what an importer can see.
 import random
 import rangefinder { Range, Rangefinder, Refusal, RoundCount, Series }
-import ../helpers { glowing, wall }
+import ../helpers { glowing, is_near, leaf, wall }
 import ../instrument { Beam, Instrument, Tone }
 import ../simulator { Simulator, Surface }
 
@@ -218,4 +218,86 @@ test "a series gives what measuring by hand does, in the same shots" (
   expected = ordinary.by_hand(round_count, range)
   expect site.series(round_count, range) == (expected, ordinary.device.simulator.shots)
   expect site.driver == ordinary.driver
+}
+
+// The leaf takes the whole beam for the last of the rounds, and its echo is as strong as the
+// wall's. That's 1,000 for strong rounds of five shots, or 300 for weak ones of six.
+fn hidden_at_last(gap: Int, round_count: RoundCount, strength: F64 = 1_000.0) -> Outcome {
+  var site = Site([glowing(42_000, strength)]), earlier = copy site
+  (_, shots) = earlier.series(round_count - 1)
+  site.device.scenes_after[shots] = [glowing(42_000 - gap, strength)]
+  site.series(round_count).0
+}
+
+test "a leaf that hides the wall for some rounds isn't averaged with it" {
+  var site = Site(clear())
+  site.device.scenes_after[15] = [wall(6_480, reflectance: 0.2)]
+  expect site.series() == (Outcome.refused(:leaf_in_beam), 31)
+}
+
+test "a range that leaves that leaf out gives the wall" {
+  var site = Site(clear())
+  site.device.scenes_after[15] = [wall(6_480, reflectance: 0.2)]
+  expect site.series(range: Range { nearest: 20_000 }) == (booked(42_000, count: 2), 31)
+}
+
+test "no gap between a wall and a leaf that hides it for a round gives a blend" {
+  (round_count, strength) = (each(2, 5, 20), each(300.0, 1_000.0))
+  for gap in 0..1_000 {
+    outcome = hidden_at_last(gap, round_count, strength)
+    expect outcome == :refused(:leaf_in_beam)
+      or outcome is :booked(series) and is_on_either(series.mean, 42_000, 42_000 - gap)
+  }
+}
+
+fn is_on_either(distance: Int, target: Int, near: Int) -> Bool {
+  is_near(distance, target, 25) or is_near(distance, near, 25)
+}
+
+test "a mean within 15 mm of a strong round is given, however wide the spread" {
+  expect hidden_at_last(30, round_count: 2) == booked(41_985, count: 2, spread: 30)
+  expect hidden_at_last(32, round_count: 2) == :refused(:leaf_in_beam)
+  expect hidden_at_last(300, round_count: 20) == booked(41_985, count: 20, spread: 300)
+  expect hidden_at_last(320, round_count: 20) == :refused(:leaf_in_beam)
+}
+
+test "a mean has to be within 5 mm of a weak round" {
+  // Noise puts this wall at 41,999, so the spreads are 10 and 12.
+  expect hidden_at_last(11, round_count: 2, strength: 300.0) == booked(41_994, count: 2, spread: 10)
+  expect hidden_at_last(13, round_count: 2, strength: 300.0) == :refused(:leaf_in_beam)
+}
+
+test "a leaf that blows in and out at any shot never gives a blend" {
+  var rng = random.new(1), given = 0
+  for seed in 0..10_000 {
+    target = rng.between(30_000, 90_000)
+    near = target - (30_000.0.pow(rng.float()).to_int() else panic("it's finite"))
+    open = glowing(target, 100.0 * 100.0.pow(rng.float()))
+    hiding = leaf(near, open, ratio: 30.0.pow(2.0 * rng.float() - 1.0))
+    var site = Site([open], seed)
+    if rng.chance(0.3) { site.device.simulator.internal_strength = 360 }
+    for _ in 0..4 {
+      share = (2.0 * rng.float() - 0.5).clamp(0.0, 1.0)
+      scene: List<Surface> = [Surface { ..open, share: 1.0 - share }, Surface { ..hiding, share }]
+      site.device.scenes_after[rng.below(60)] = scene
+    }
+
+    :booked(series) = site.series(rng.between(2, 10)).0 else continue
+    expect is_on_either(series.mean, target, near)
+    given += 1
+  }
+
+  expect given >= 5_000
+}
+
+test "a frequency that slips in every round never puts the mean over 25 mm out" {
+  (tone, strength) = (each(Tone.all), each(300.0, 1_000.0))
+  for slip in 0..65_536 by 100 {
+    var site = Site([glowing(42_000, strength)], seed: slip)
+    site.device.simulator.slips[tone] = u16(slip)
+    var ordinary = copy site
+    outcome = site.series().0
+    expect outcome == ordinary.by_hand(5, Range {})
+    expect outcome is :refused(_) or outcome is :booked(series) and is_near(series.mean, 42_000, 25)
+  }
 }
