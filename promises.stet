@@ -1,5 +1,5 @@
-// The terms that the claims on `measure` and `measure_past_leaf` use. Each is about the calls made
-// so far in one measurement.
+// The terms that the claims on the three ways to measure use. Most are about the calls made so far
+// in one measurement or series.
 
 part of rangefinder
 
@@ -160,5 +160,31 @@ spec fn are_kept_or_new(now: [Reference?; slot_count], kept: [Reference?; slot_c
   every tone: Tone {
     now[Int(tone)] == kept[Int(tone)]
       or now[Int(tone)] is some(new) and Instrument.shoot(tone, :internal) returned :sample(new)
+  }
+}
+
+spec fn is_instrument_to_blame() -> Bool {
+  Rangefinder.take_round failed :instrument_fault or Rangefinder.take_round failed :bad_reference
+}
+
+// The rounds that gave a distance, in order.
+spec fn given_rounds() -> [Round] { Rangefinder.take_round.calls.filter_map(call => call.result) }
+
+spec fn is_summary(series: Series, rounds: [Round]) -> Bool {
+  // The exact mean is at most half a millimeter under this one, and less than half over it.
+  excess = rounds.sum(round => round.distance) - series.mean * rounds.size
+  series.count == rounds.size
+    and -rounds.size <= 2 * excess < rounds.size
+    and (every one in rounds {
+      every other in rounds { one.distance - other.distance <= series.spread }
+    })
+    and any one in rounds {
+      any other in rounds { one.distance - other.distance == series.spread }
+    }
+}
+
+spec fn is_close_to_one(mean: Int, rounds: [Round]) -> Bool {
+  any round in rounds {
+    (mean - round.distance).abs() <= if round.is_weak { 5 } else { 15 }
   }
 }

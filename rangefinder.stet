@@ -154,6 +154,8 @@ pub fn Rangefinder.measure(edit self, range: Range = Range {}) -> Millimeters fa
 type Round { distance: Millimeters, is_weak: Bool }
 
 fn Rangefinder.take_round(edit self, range: Range) -> Round fails Refusal {
+  claim if succeeds { result.is_weak == not are_all_strong() }
+
   _laser = Laser {}
   if Instrument.laser_on() is :fault { fail :instrument_fault }
 

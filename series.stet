@@ -22,8 +22,59 @@ pub fn Rangefinder.measure_series(
   round_count: RoundCount,
   range: Range = Range {},
 ) -> Series fails Refusal uses instrument.Instrument {
+  // **The rounds** all use the caller's range, and there are as many as were asked for, unless the
+  // instrument ends the series. Then none follows.
+  claim Rangefinder.take_round.calls.size <= round_count
+  claim Rangefinder.take_round.calls.size == round_count or is_instrument_to_blame()
+  claim before Rangefinder.take_round(_, used) { used == range and not is_instrument_to_blame() }
+  claim never uses Instrument except [Rangefinder.take_round]
+
+  // **The three numbers** are those of the rounds that gave distances.
+  claim if succeeds { is_summary(result, given_rounds()) }
+
+  // **The mean** is in range, and is never out in the gap between two surfaces.
+  claim if succeeds { range.nearest <= result.mean <= range.farthest }
+  claim if succeeds { is_close_to_one(result.mean, given_rounds()) }
+
+  // It's as near the truth as the rounds are, wherever that is, to the micrometer.
+  claim if succeeds {
+    every truth: Int {
+      any round in given_rounds() {
+        (result.mean * 1_000 - truth).abs() <= (round.distance * 1_000 - truth).abs()
+      }
+    }
+  }
+
+  // **A refusal** is the last round's if that ended the series, or if no round gave a distance.
+  // The only other is for a mean that's close to no round.
+  claim if is_instrument_to_blame() or given_rounds().is_empty() { fails }
+  claim if fails reason {
+    if is_instrument_to_blame() {
+      reason is :instrument_fault | :bad_reference and Rangefinder.take_round failed reason
+    } else if given_rounds().is_empty() {
+      Rangefinder.take_round failed reason
+    } else {
+      reason == :leaf_in_beam
+        and last summarize(_) returned series
+        and is_summary(series, given_rounds())
+        and not is_close_to_one(series.mean, given_rounds())
+    }
+  }
+
+  claim if fails reason and given_rounds().is_empty() {
+    after Rangefinder.take_round(_, _) failed refusal {
+      refusal == reason or Rangefinder.take_round called
+    }
+  }
+
+  // **The laser** is off after every round.
+  claim after Instrument.laser_on() returned _ { Instrument.laser_off called }
+  claim terminates
+
   var rounds = List<Round>()
   for done in 0..round_count {
+    invariant rounds == given_rounds()
+
     round = @take_round(range) catch refusal {
       is_last = done + 1 == round_count
       if ends_series(refusal) or is_last and rounds.is_empty() { fail refusal }
@@ -43,9 +94,18 @@ fn ends_series(refusal: Refusal) -> Bool { refusal is :instrument_fault | :bad_r
 
 fn summarize(rounds: [Round]) -> Series {
   proved require 1 <= rounds.size <= 20
+  claim is_summary(result, rounds)
+  claim any round in rounds { round.distance <= result.mean }
+  claim any round in rounds { round.distance >= result.mean }
 
   var total = 0, smallest = rounds[0].distance, largest = rounds[0].distance
-  for round in rounds {
+  for at, round in rounds {
+    invariant total == rounds[..at].sum(each => each.distance)
+    invariant every each in rounds[..at] { smallest <= each.distance <= largest }
+    invariant any each in rounds { each.distance == smallest }
+    invariant any each in rounds { each.distance == largest }
+    invariant at * smallest <= total <= at * largest
+
     total += round.distance
     smallest = min(smallest, round.distance)
     largest = max(largest, round.distance)
