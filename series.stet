@@ -32,11 +32,11 @@ pub fn Rangefinder.measure_series(
   // **The three numbers** are those of the rounds that gave distances.
   claim if succeeds { is_summary(result, given_rounds()) }
 
-  // **The mean** is in range, and is never out in the gap between two surfaces.
+  // **The mean** is in range, and close to some round's distance.
   claim if succeeds { range.nearest <= result.mean <= range.farthest }
   claim if succeeds { is_close_to_one(result.mean, given_rounds()) }
 
-  // It's as near the truth as the rounds are, wherever that is, to the micrometer.
+  // It's no farther from the truth than the worst round, wherever that is, to the micrometer.
   claim if succeeds {
     every truth: Int {
       any round in given_rounds() {
@@ -67,7 +67,7 @@ pub fn Rangefinder.measure_series(
     }
   }
 
-  // **The laser** is off after every round.
+  // **The laser** is off after every outcome.
   claim after Instrument.laser_on() returned _ { Instrument.laser_off called }
   claim terminates
 
