@@ -1,5 +1,5 @@
 // Surveys a ruin in a forest with the simulated instrument.
-import rangefinder { Range, Rangefinder, Sighting }
+import rangefinder { Range, Rangefinder, RoundCount, Series, Sighting }
 import ../instrument { Instrument }
 import ../simulator { Simulator, Surface }
 
@@ -27,6 +27,20 @@ fn describe(sighting: Sighting) -> Text {
     :behind_leaf(target, leaf) => "{target} mm, behind a leaf at {leaf} mm"
     :shared(distance) => "{distance} mm, which may be the leaf"
   }
+}
+
+fn sight_series(label: Str, edit driver: Rangefinder, edit device: Simulator, rounds: RoundCount) {
+  shots_before = device.shots
+  outcome = with Instrument = edit device {
+    field_book_entry(driver.measure_series(rounds)) catch refusal { "refused: {refusal}" }
+  }
+
+  report(label, device.shots - shots_before, outcome)
+}
+
+fn field_book_entry(series: Series) -> Text {
+  distances = series.count.with_noun("distance", "distances")
+  "{series.mean} mm from {distances}, with a spread of {series.spread} mm"
 }
 
 fn report(label: Str, shot_count: Int, outcome: Str) {
@@ -63,4 +77,7 @@ fn main() {
 
   device.scene = []
   sight("A gap in the canopy", edit driver, edit device)
+
+  device.scene = [Surface { millimeters: 80_000.5 }]
+  sight_series("A control distance, 10 rounds", edit driver, edit device, rounds: 10)
 }

@@ -13,6 +13,7 @@ test "the survey prints each distance or refusal" {
     One frequency slips             7 shots  42137 mm
     After lunch, in the sun        10 shots  42137 mm
     A gap in the canopy              1 shot  refused: the echo is too faint
+    A control distance, 10 rounds  61 shots  80000 mm from 10 distances, with a spread of 1 mm
 
     """
 }
