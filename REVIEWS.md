@@ -38,3 +38,30 @@ README.md or NOTES.md names or leaves open each of these gaps. Each was seen, an
 4. **A small spread doesn't mean that a series is right.** A leaf at 1,500 mm (reflectance 0.2) on a tenth of the beam, before a wall at 42,000, gives 1,500 from five, with a spread of 0. An echo of 11,894 from 45,990 mm, with 1.2 MHz slipped by 11,353 and 10 MHz by 29,794, gives 67,343 with a spread of 1, and `measure` gives 67,342.
 5. **The farther of two leaves is given as the target.** Leaves at 3,000 and 4,000 mm (reflectance 0.2), each on a quarter of the beam, before a wall at 42,000, give 4,000 behind a leaf at 3,000.
 6. **A device that leaves out `starts` gives wrong distances after a restart.** With a delay that's 60 mm longer, a series on the wall at 42,000 gives 42,060 from five, with a spread of 0.
+
+## 2027-01-09, at 945f147
+This looked where the review above didn't, and found one more bug. That review's bug and gaps are still open. Everything ran through uncommitted callers, and the examples have the same defaults.
+
+### Tried
+- One surface alone in the beam that moves, fades or flickers, in 24 million ordinary measurements and 480,000 past a leaf. No ordinary distance was wrong. Past a leaf, it shows the bug below.
+- A provider that panics, a signal during a series, and a wall seen at a slant. See the gaps below.
+- Every gap and many ratios for a still leaf, solved for those that noise comes nearest to hiding. Those were then run at the limits of noise, drift and gain. The only blend was 25.05 mm from each of two surfaces, on a detector that's 40% more sensitive at 920 MHz, which is too slight to count.
+- How much brighter a leaf has to be to hide the wall. README.md's 20 to 30 times for a strong echo holds at nearly every gap, but 15 is enough at a few, such as 66.8 m.
+- Faint lone surfaces from 120 m to 30 km, and strong ones out to 12 km with a slip chosen to bring them into range. None passed for a wall.
+- Two million series on a lone wall with one slip. No mean was over 14 mm out, though 130 were refused as `leaf_in_beam` with no leaf there.
+- Shots and time. A change in brightness never cost over four shots. Past a leaf, two bright and about equal echoes took up to 30, where README.md says sixteen and a few more. A search for the slowest still pair reached 28 ms.
+
+### Bug: past a leaf, one surface that sways or fades gives a target where nothing is
+**Input.** The only thing in the beam is a leaf's edge, with the sky behind it: `Surface { millimeters: 12_100.0, reflectance: 0.2, share: 0.02 }`. It comes 6 mm nearer before each shot, which is 0.3 m a second. Nothing slips. Call `measure_past_leaf()`. (`Wind` in bench/past_leaf.stet moves a surface like that, but skips the scene's first.)
+
+**Right answer.** A refusal, or a `lone` or `shared` distance of about 12,050. Rule 11 in NOTES.md says that a lone surface is never said to be behind a leaf, or put over 25 mm out. Unlike rule 10, it doesn't ask for a still one. README.md does admit that a moving leaf can pass for a pair, but it puts that at up to 40 in a million, and only measures it with a wall behind the leaf.
+
+**What it did.** It gave a target of 76,865 behind a leaf at 12,040, so 65 m from anything. Of seeds 0 to 199, 22 gave that target, to within 4 mm. `Range { nearest: 20_000 }` doesn't help, though it gives `too_near` if the leaf holds still. `measure()` refuses it as `disagreement`.
+
+A wall that holds still can do it too, if its echo fades. Put one alone at 46,000 mm, with a reflectance of 0.05, and multiply its `share` by 0.97 before each shot. Seed 0 gives 46,001 behind a leaf at 31,745, and seed 38 gives a target of 60,256 behind a leaf at 45,999. Of 200 seeds, 17 invent a leaf, and 9 more invent a target.
+
+The moving leaf needs an echo of up to about 300, or 1,000 with a barely usable reference. For each strength there's a band of speeds, between 0.2 and 0.7 m a second, at which up to one measurement in seven is wrong. Over random strengths and a good reference, a lone surface gave a wrong target in 28 of 60,000 scenes when it moved at up to 1 m a second, and in 42 when its brightness flickered by up to half. The worst seen was 81 m out.
+
+### For the owner to decide
+1. **The laser stays on if the instrument's provider panics.** In a program like README.md's first, a provider that panics at its fourth shot gets `laser_on` and never `laser_off`, and the program exits with 101. With the `with` inside `tasks.isolated`, the program even carries on with the laser lit, and logs that the cleanup wasn't run. SIGINT and SIGTERM during a series leave it on too. README.md only says "provided that its calls return", and rule 5 has no exception. A comment in rangefinder.stet and the test "the laser is off after a panic in the provider" both say that a panic is covered, but that test's provider is outside the task that panics. Should README.md warn that a real device needs its own cutoff?
+2. **Past a leaf, a wall seen at a steep slant is said to be behind a leaf.** Spread the beam evenly over 41 surfaces from 41,950 to 42,050 mm, each with a reflectance of 0.3. That gives 42,029 behind a leaf at 41,972, and all 200 seeds give the same to within 2 mm, though the beam's middle is at 42,000 and there's no leaf. It was seen for depths from 80 to 150 mm, with the target up to 39 mm past the middle. Those of 60 mm, and of 200 mm or more, were refused. Is such a wall a lone surface under rule 11?
