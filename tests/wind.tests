@@ -1,0 +1,56 @@
+// Measures scenes that change during a measurement, using only what an importer can see.
+import rangefinder { Range, Rangefinder }
+import ../instrument { Beam, Instrument, Tone }
+import ../simulator { Simulator, Surface }
+
+// A simulator whose first surface moves, and has its share multiplied, before each shot.
+type Windy { simulator: Simulator, mm_per_shot: F64 = 0.0, fading: F64 = 1.0 }
+
+Windy is Instrument {
+  fn laser_on(edit self) -> Instrument.laser_on {
+    with Instrument = edit @simulator { Instrument.laser_on() }
+  }
+
+  fn laser_off(edit self) {
+    with Instrument = edit @simulator { Instrument.laser_off() }
+  }
+
+  fn shoot(edit self, tone: Tone, beam: Beam) -> Instrument.shoot {
+    @simulator.scene[0].millimeters += @mm_per_shot
+    @simulator.scene[0].share *= @fading
+    with Instrument = edit @simulator { Instrument.shoot(tone, beam) }
+  }
+}
+
+// Returns what a new driver sees past a leaf, or its refusal, and the shots that it took.
+fn Windy.past_leaf(take self, range: Range = Range {}) -> (Text, Int) {
+  var driver = Rangefinder(), device = self
+  text = with Instrument = edit device { "{driver.measure_past_leaf(range)}" } catch refusal {
+    refusal.name
+  }
+
+  if device.simulator.is_laser_on { panic("the laser was left on") }
+  (text, device.simulator.shots)
+}
+
+fn swaying_edge(seed: Int = 0) -> Windy {
+  edge = Surface { millimeters: 12_100.0, reflectance: 0.2, share: 0.02 }
+  Windy { simulator: Simulator([edge], seed), mm_per_shot: -6.0 }
+}
+
+test "a leaf's edge that comes nearer isn't taken for a pair" {
+  expect swaying_edge().past_leaf() == ("leaf_in_beam", 18)
+  for seed in 0..200 {
+    expect not swaying_edge(seed).past_leaf().0.starts_with("behind_leaf")
+  }
+}
+
+test "nor is a wall that fades" {
+  for seed in 0..200 {
+    simulator = Simulator([Surface { millimeters: 46_000.0, reflectance: 0.05 }], seed)
+    var driver = Rangefinder(), device = Windy { simulator, fading: 0.97 }
+    if seed == 0 { expect device.past_leaf() == ("leaf_in_beam", 17) }
+    sighting = with Instrument = edit device { driver.measure_past_leaf() } catch _ { continue }
+    expect sighting is :lone(distance) | :shared(distance) and (distance - 46_000).abs() <= 25
+  }
+}
