@@ -1,5 +1,7 @@
 // Measures scenes that change during a measurement, using only what an importer can see.
+import random
 import rangefinder { Range, Rangefinder }
+import ../helpers { glowing }
 import ../instrument { Beam, Instrument, Tone }
 import ../simulator { Simulator, Surface }
 
@@ -53,4 +55,29 @@ test "nor is a wall that fades" {
     sighting = with Instrument = edit device { driver.measure_past_leaf() } catch _ { continue }
     expect sighting is :lone(distance) | :shared(distance) and (distance - 46_000).abs() <= 25
   }
+}
+
+// A faint echo is the easiest to take for a pair, and so is one that changes by little more than
+// its noise. The seed is fixed, since no rule can catch every scene that changes.
+test "no lone surface that steadily moves, fades or brightens is said to be behind a leaf" {
+  set_time_limit(120s)
+  (fastest, most_fading) = each((12.0, 0.0), (0.0, 0.04), (6.0, 0.02))
+  var rng = random.new(1), invented = List<Text>()
+  for seed in 0..2_000 {
+    // It has a quarter of the beam, which leaves it room to brighten.
+    surface = glowing(rng.between(1_000, 99_000), 4.0 * 130.0 * 5.0.pow(rng.float().powi(3)))
+    var simulator = Simulator([Surface { ..surface, share: 0.25 }], seed)
+    if rng.chance(0.3) { simulator.internal_strength = 360 }
+    mm_per_shot = fastest * either_way(edit rng)
+    fading = 1.0 + most_fading * either_way(edit rng)
+    (outcome, _) = Windy { simulator, mm_per_shot, fading }.past_leaf()
+    if outcome.starts_with("behind_leaf") { invented.push(outcome) }
+  }
+
+  expect invented == []
+}
+
+// Returns from a third to the whole of 1, with either sign.
+fn either_way(edit rng: random.Rng) -> F64 {
+  (1.0 + 2.0 * rng.float()) / if rng.chance(0.5) { 3.0 } else { -3.0 }
 }
