@@ -92,6 +92,28 @@ pub fn Observation.reach(self, direction: Wave) -> F64 {
   max(reach / least_gain, reach / most_gain)
 }
 
+// Says whether no one wave could have given both of these readings of a tone.
+pub fn differ(tone: Tone, first: Reading, second: Reading) -> Bool {
+  (one, other) = (Observation(tone, first), Observation(tone, second))
+
+  // Each reading's drift and gain bring the two as near as they can, and noise has to do the rest.
+  lag = drift_toward_echo(drift_toward_echo(Wave.at(other.lag - one.lag)))
+  drifted = lag * other.brightness
+  most_ratio = most_gain / least_gain
+  length = min(max(drifted.x, one.brightness / most_ratio), one.brightness * most_ratio)
+  error = (drifted - Wave { x: length, y: 0.0 }).length()
+
+  // A reference that corrects both echoes moves them alike, so its noise explains nothing.
+  var noise = one.echo_noise * most_ratio + other.echo_noise
+  if first.internal != second.internal {
+    noise += other.reference_noise * (one.brightness + one.echo_noise) * most_ratio
+    noise += one.reference_noise * (other.brightness + other.echo_noise)
+  }
+
+  // The floats' rounding mustn't count against readings that are exactly at the limits.
+  error > noise * (1.0 + 1e-9)
+}
+
 fn drift_toward_echo(direction: Wave) -> Wave {
   if direction.x >= drift.x { return Wave { x: 1.0, y: 0.0 } }
   if direction.y > 0.0 { direction.turned_back(drift) } else { direction.turned(drift) }
