@@ -2,6 +2,7 @@
 
 ## Open questions
 - **What should a series give if its rounds found different surfaces?** A leaf that hides the wall for a round gives its own distance, so the ticket's mean could be meters from both. Rule 3 is taken to win, so that's refused as `leaf_in_beam`. The wall's rounds aren't picked out, since the ticket only skips refusals. A mean that's still within 25 mm of a surface is given, however wide the spread, so rule 1 is taken to be about each round.
+- **Has a tone changed if noise alone saturates it?** A tone that now saturates has changed, but a still scene never has, and noise and gain can saturate an echo that was 3,995 or more. Rule 14 is taken to win, so just such an echo is read once more, a step higher, and judged by that. If there's no higher step, it's `too_bright`.
 
 ## Rules that must always hold
 These hold for all three ways to measure: the ordinary one, past a leaf, and a series.
@@ -12,13 +13,14 @@ These hold for all three ways to measure: the ordinary one, past a leaf, and a s
 4. A saturated sample never contributes to a distance.
 5. The laser is off after every outcome.
 6. A stale internal reference is measured again before it's used.
-7. No laser shot is spent once the answer is known.
+7. No laser shot is spent once the answer is known. The shots that read a tone again count as needed.
 8. A reference from another start of the device than its echo's never contributes to a distance.
 9. No distance rests on fewer than five frequencies, or on a reference under 256.
 10. Past a leaf, with one still leaf and a wall within 120 m, and no slip, every distance is within 25 mm of a real surface. Behind a leaf, the target is the wall, and the leaf is the leaf.
-11. A lone surface within 120 m is never said to be behind a leaf, or put over 25 mm out, even with one bad frequency.
+11. A lone surface within 120 m is never said to be behind a leaf, or put over 25 mm out, even with one bad frequency. If it changes during a measurement, I'm promised no more than that tones are read again, as below.
 12. A series of one round gives the ordinary measurement's distance or refusal, in the same shots.
 13. A series never takes more rounds than I asked for.
+14. A scene that holds still, within the instrument's limits, is never judged to have changed.
 
 ## Other rules
 - At most one frequency is outvoted. That takes five that agree, and none is left out if either of two could be the bad one.
@@ -33,8 +35,13 @@ These hold for all three ways to measure: the ordinary one, past a leaf, and a s
 - A restart between two tones doesn't end a measurement, since each echo is corrected by a reference from its own start.
 - A refusal isn't retried, though a series goes on to its next round. The attenuation and any usable references are kept for the next measurement.
 
+## Other rules for reading a tone again
+- It's read at the attenuation that it had, with a fresh reference, and however faint it has become. Anything that stops that reading is refused with its own reason. The attenuation that's kept doesn't move.
+- It has changed if it now saturates, or no one echo could have given both readings, within the noise, drift and gain that README.md allows. Each reading may have the whole drift. A reference's noise only counts if the two have different references.
+
 ## Other rules past a leaf
-- It begins as an ordinary measurement, and ends as one, in the same shots, unless that would be refused as `leaf_in_beam`, `disagreement` or `ambiguous`. Then it reads the tones that are left, none twice, and only judges once it has all eight.
+- It begins as an ordinary measurement, and ends as one, in the same shots, unless that would be refused as `leaf_in_beam`, `disagreement` or `ambiguous`. Then it reads the tones that are left, and only judges once it has all eight.
+- Before it looks for a pair, it reads 1.2 MHz and then 246 MHz again, stopping if one has changed. If so, two placed surfaces are refused as `leaf_in_beam`, whatever the range. A shared answer or another refusal stays. The search only uses the first readings.
 - From that point an echo under 100 still counts, including the one that showed the leaf. An echo that's weak one step after it saturated is refused at once, as is anything else that stops a reading, each with its own reason.
 - A pair is two still surfaces within 120 m, each of any brightness. It fits if it could have given all eight tones' lags and strengths, within the noise, drift and gain that README.md allows. No tone is outvoted.
 - A surface is placed at a distance only if some pair fits, and every pair that fits has that surface within 25 mm of it. One that seems under a tenth as bright as the other is never placed.

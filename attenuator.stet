@@ -18,7 +18,7 @@ pub fn Attenuator.new() -> Attenuator { Attenuator { setting: 0 } }
 
 // An unsaturated sample of the outside beam. It's only weak if there was no attenuation left to
 // remove.
-pub data Echo { sample: Sample, attenuation: Attenuation }
+pub data Echo { sample: Sample, attenuation: Attenuation } where sample.strength < full_scale
 
 // The last shot was this tone's echo, and it was saturated, or else weak at a higher setting. The
 // new setting is above any that has saturated.
@@ -97,7 +97,6 @@ pub fn Attenuator.catch_echo(edit self, tone: Tone) -> Echo fails Refusal {
 // Catches a tone's echo again at the attenuation that it had, or returns none if it has grown so
 // bright that it saturates.
 pub fn catch_again(tone: Tone, first: Echo) -> Echo? fails Refusal {
-  proved require first.sample.strength < full_scale
   claim if succeeds and result is some(echo) {
     last Instrument.shoot(shot, beam) returned :sample(sample)
       and shot == tone

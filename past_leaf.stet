@@ -29,9 +29,11 @@ pub fn Rangefinder.measure_past_leaf(edit self, range: Range = Range {}) -> Sigh
     is_accurate(distance) and has_read_enough() and has_accepted_enough()
   }
 
-  // **What's placed** is the answer, and the range only applies to the target.
+  // **What's placed** is the answer, unless it's a pair in a scene that has changed. The range only
+  // applies to the target.
   claim every placing.place(_) returned placed {
     match placed {
+      :both(_, _) if Rangefinder.has_changed returned true => fails :leaf_in_beam
       :both(_, target) | :brighter(target) if target < range.nearest => fails :too_near
       :both(_, target) | :brighter(target) if target > range.farthest => fails :too_far
       :both(nearer, farther) =>
@@ -62,8 +64,26 @@ pub fn Rangefinder.measure_past_leaf(edit self, range: Range = Range {}) -> Sigh
     }
   }
 
-  // **No tone** is read twice, and no shot follows a distance or a refusal that no pair explains.
-  claim before Attenuator.catch_echo(_, tone) { is_unread(tone) }
+  // **1.2 MHz and then 246 MHz** are read again first, and compared with those same readings.
+  claim before placing.place(readings) {
+    (Rangefinder.has_changed returned true
+        or Rangefinder.has_changed(tone: :mhz_1) returned false
+          and Rangefinder.has_changed(tone: :mhz_246) returned false)
+      and every Rangefinder.has_changed(_, tone, first) returned _ { first == readings[Int(tone)] }
+  }
+
+  claim before Rangefinder.has_changed(_, tone, _) {
+    not Rangefinder.has_changed(tone: tone) called
+      and (tone == :mhz_1 or tone == :mhz_246 and Rangefinder.has_changed returned false)
+  }
+
+  // **No other tone** is read twice, and no shot follows a distance, a change or a refusal that no
+  // pair explains.
+  claim before Attenuator.catch_echo(_, tone) {
+    is_unread(tone) and not Rangefinder.has_changed called
+  }
+
+  claim before Instrument.shoot(_, _) { not Rangefinder.has_changed returned true }
   claim before Instrument.shoot(_, _) { not Rangefinder.find_distance returned _ }
   claim before Instrument.shoot(_, _) {
     every Rangefinder.find_distance(_, _) failed reason {
@@ -85,7 +105,9 @@ pub fn Rangefinder.measure_past_leaf(edit self, range: Range = Range {}) -> Sigh
 
   match @survey() {
     :settled(distance) => :lone(range.check(distance))
-    :unsettled(refusal, readings) => match placing.place(readings) {
+    :unsettled(refusal, readings, has_changed) => match placing.place(readings) {
+      // One surface that moves or fades between the tones can look just like two still ones.
+      :both(_, _) if has_changed => fail :leaf_in_beam
       :both(nearer, farther) => :behind_leaf(target: range.check(farther), leaf: nearer)
       :brighter(distance) => :shared(range.check(distance))
       :neither => fail refusal
@@ -94,7 +116,7 @@ pub fn Rangefinder.measure_past_leaf(edit self, range: Range = Range {}) -> Sigh
 }
 
 // The ordinary measurement's distance, or else its refusal and all eight readings.
-type Survey = settled(Position) | unsettled(Refusal, Readings)
+type Survey = settled(Position) | unsettled(Refusal, Readings, has_changed: Bool)
 
 // Takes every shot, so the laser is off before the search for a pair begins.
 fn Rangefinder.survey(edit self) -> Survey fails Refusal {
@@ -112,10 +134,20 @@ fn Rangefinder.survey(edit self) -> Survey fails Refusal {
       if taken.readings[slot] is none { taken.readings[slot] = @read_any_echo(tone) }
     }
 
-    return :unsettled(refusal, taken.all_eight())
+    readings = taken.all_eight()
+    return :unsettled(refusal, readings, has_changed: @has_pair_changed(readings))
   }
 
   :settled(distance)
+}
+
+// The tone that was read first has had the longest to change, but it takes a fine one to show a
+// surface that has only moved a few centimeters.
+fn Rangefinder.has_pair_changed(edit self, readings: Readings) -> Bool fails Refusal {
+  claim keeps_new_references(@references) and are_kept_or_new(@references, old @references)
+
+  @has_changed(:mhz_1, readings[Int(Tone.mhz_1)])
+    or @has_changed(:mhz_246, readings[Int(Tone.mhz_246)])
 }
 
 // `leaf_in_beam` can also mean that an echo was weak one step after it saturated, which no pair

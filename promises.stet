@@ -136,10 +136,14 @@ spec fn needs_reference(tone: Tone, kept: Reference?) -> Bool {
     and if kept is some(internal) { are_far_apart(echo, internal) }
 }
 
+// Each usable reference that was taken is kept, until another is taken at its tone.
 spec fn keeps_new_references(references: [Reference?; slot_count]) -> Bool {
-  every Instrument.shoot(tone, beam) returned answer {
+  after Instrument.shoot(tone, beam) returned answer {
     if beam is :internal and answer is :sample(internal) and 256 <= internal.strength < 4_095 {
       references[Int(tone)] == internal
+        or any Instrument.shoot(later_tone, later_beam) returned :sample(later) {
+          later_tone == tone and later_beam is :internal and 256 <= later.strength < 4_095
+        }
     }
   }
 }

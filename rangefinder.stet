@@ -316,6 +316,29 @@ fn Rangefinder.read(edit self, tone: Tone, edit seen: Seen, edit taken: Taken) -
   reference.window(tone, echo.sample, internal)
 }
 
+// Reads a tone again, and says whether the scene is no longer the one that gave its first reading.
+fn Rangefinder.has_changed(edit self, tone: Tone, first: Reading) -> Bool fails Refusal {
+  claim every Instrument.shoot(shot, _) returned _ { shot == tone }
+  claim keeps_new_references(@references) and are_kept_or_new(@references, old @references)
+  claim every other: Tone {
+    other == tone or @references[Int(other)] == old @references[Int(other)]
+  }
+
+  // It has changed if it now saturates, or differs from a new reading with a fresh reference.
+  claim before attenuator.catch_again(caught, echo) { caught == tone and echo == first.echo }
+  claim before observation.differ(compared, one, other) {
+    compared == tone and one == first and is_reading_of(tone, other, old @references[Int(tone)])
+  }
+
+  claim if succeeds {
+    result == (attenuator.catch_again returned none or observation.differ returned true)
+      and (result or observation.differ returned false)
+  }
+
+  echo = attenuator.catch_again(tone, first.echo) else return true
+  observation.differ(tone, first, Reading { echo, internal: @fresh_reference(tone, echo.sample) })
+}
+
 fn Rangefinder.fresh_reference(edit self, tone: Tone, echo: Sample) -> Reference fails Refusal {
   if @references[Int(tone)] is some(kept) and reference.is_fresh(kept, echo) { return kept }
 

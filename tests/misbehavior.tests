@@ -102,7 +102,7 @@ test "the laser ends up off, whatever the instrument answers" (rounds: u8) {
 
 test "a fault at any shot stops a measurement past a leaf" {
   var instrument = behind_leaf()
-  shots = each(0..16)
+  shots = each(0..18)
   instrument.simulator.breaks_after = shots
   expect outcome_past_leaf(edit instrument) == "instrument_fault"
   expect instrument.simulator.shots == shots
@@ -117,7 +117,15 @@ test "a restart past a leaf is only refused between an echo and its reference" {
   var instrument = behind_leaf()
   shots = each(1..16)
   instrument.restarts_after = shots
-  expected = if shots % 2 == 0 { ("behind_leaf(42137, 6480)", 16) } else { ("drifting", shots + 1) }
+
+  // A tone that's read again needs a new reference if it was first read before the restart.
+  total = if shots < 12 { 19 } else { 20 }
+  expected = if shots % 2 == 0 {
+    ("behind_leaf(42137, 6480)", total)
+  } else {
+    ("drifting", shots + 1)
+  }
+
   expect (outcome_past_leaf(edit instrument), instrument.simulator.shots) == expected
 }
 
@@ -130,7 +138,7 @@ test "what a saturated sample says makes no difference past a leaf" (
   var honest = Tampered { simulator }, lying = Tampered { simulator, saturated: (strength, lag) }
   expect outcome_past_leaf(edit honest) == "behind_leaf(30000, 22650)"
   expect outcome_past_leaf(edit lying) == "behind_leaf(30000, 22650)"
-  expect lying.simulator.shots == honest.simulator.shots > 18
+  expect lying.simulator.shots == honest.simulator.shots > 20
 }
 
 test "an echo that's too bright for the attenuator stops a measurement past a leaf" {

@@ -25,12 +25,34 @@ fn is_lone(sighting: Sighting, expected: Int) -> Bool {
   sighting is :lone(distance) and is_near(distance, expected, 3)
 }
 
-test "a wall behind a leaf takes sixteen shots at first, and eight while the references last" {
+test "a wall behind a leaf takes eighteen shots at first, and ten while the references last" {
   var rig = Rig(shaded(0.02), seed: each(0..20))
-  expect is_behind(rig.measure_past_leaf(), 42_137, 6_480) and rig.last_shots == 16
-  expect is_behind(rig.measure_past_leaf(), 42_137, 6_480) and rig.last_shots == 8
+  expect is_behind(rig.measure_past_leaf(), 42_137, 6_480) and rig.last_shots == 18
+  expect is_behind(rig.measure_past_leaf(), 42_137, 6_480) and rig.last_shots == 10
   expect rig.measure() fails :leaf_in_beam
   expect rig.last_shots == 2
+}
+
+test "1.2 MHz and 246 MHz are read again for a shared distance too" {
+  var rig = Rig(shaded(0.02, target: 42_000.0))
+  expect rig.measure_past_leaf() == :behind_leaf(target: 42_000, leaf: 6_480)
+    and rig.last_shots == 18
+  expect rig.measure_past_leaf() == :behind_leaf(target: 42_000, leaf: 6_480)
+    and rig.last_shots == 10
+  rig = Rig(shaded(0.002, target: 42_000.0))
+  expect rig.measure_past_leaf() == :shared(42_000) and rig.last_shots == 18
+}
+
+test "a still pair isn't taken to have changed if noise saturates a tone that's read again" {
+  var retried = 0
+  for seed in 0..200 {
+    // Together they're about 4,094 at 1.2 MHz, and no stronger at any other tone.
+    var rig = Rig([glowing(42_000, 2_048.0), glowing(41_700, 2_048.0)], seed)
+    expect is_behind(rig.measure_past_leaf(), 42_000, 41_700)
+    if rig.last_shots > 18 { retried += 1 }
+  }
+
+  expect retried >= 100
 }
 
 test "the target is the farther surface, even if the leaf is brighter or nearer than the range" {
@@ -65,7 +87,7 @@ test "a shared distance outside the range is refused" {
 test "equal echoes are both placed, if they cancel at 10 MHz or are as close as ivy" {
   (target, leaf) = each((30_000, 22_650), (42_000, 41_700))
   var rig = Rig([glowing(target, 1_000.0), glowing(leaf, 1_000.0)], seed: each(0..20))
-  expect is_behind(rig.measure_past_leaf(), target, leaf) and rig.last_shots == 16
+  expect is_behind(rig.measure_past_leaf(), target, leaf) and rig.last_shots == 18
 }
 
 test "a clear wall is lone, in ten shots at first and five while the references last" {
@@ -132,14 +154,14 @@ test "references are shared with ordinary measurements, and measured again once 
   var rig = Rig([wall(42_000)])
   _ = rig.measure()
   rig.simulator.scene = shaded(0.02)
-  expect is_behind(rig.measure_past_leaf(), 42_137, 6_480) and rig.last_shots == 11
+  expect is_behind(rig.measure_past_leaf(), 42_137, 6_480) and rig.last_shots == 13
   match each(0..3) {
     0 => rig.simulator.wait(31s)
     1 => rig.simulator.millidegrees += 600
     else => rig.simulator.restart(60.0)
   }
 
-  expect is_behind(rig.measure_past_leaf(), 42_137, 6_480) and rig.last_shots == 16
+  expect is_behind(rig.measure_past_leaf(), 42_137, 6_480) and rig.last_shots == 18
   rig.simulator.scene = [wall(42_000)]
   expect is_near(rig.measure(), 42_000, 1) and rig.last_shots == 5
 }
@@ -161,13 +183,13 @@ test "ambiguous tones give a shared distance if a pair fits, and are otherwise s
   rig.simulator.slips[:mhz_678] = 3_000
   var ordinary = copy rig
   expect ordinary.measure() fails :ambiguous
-  expect is_shared(rig.measure_past_leaf(), 95_000) and rig.last_shots == 16
+  expect is_shared(rig.measure_past_leaf(), 95_000) and rig.last_shots == 18
 
   rig = Rig([glowing(42_000, 150.0)])
   rig.simulator.internal_strength = 400
   rig.simulator.slips[:mhz_10] = 20_000
   expect rig.measure_past_leaf() fails :ambiguous
-  expect rig.last_shots == 16
+  expect rig.last_shots == 18
 }
 
 test "it ends as an ordinary measurement, in the same shots, unless that could be a pair" (

@@ -5,8 +5,14 @@ import ../helpers { glowing }
 import ../instrument { Beam, Instrument, Tone }
 import ../simulator { Simulator, Surface }
 
-// A simulator whose first surface moves, and has its share multiplied, before each shot.
-type Windy { simulator: Simulator, mm_per_shot: F64 = 0.0, fading: F64 = 1.0 }
+// A simulator whose first surface moves, and has its share multiplied, before each shot. Its whole
+// scene can change too, once it has taken some number of shots.
+type Windy {
+  simulator: Simulator,
+  mm_per_shot: F64 = 0.0,
+  fading: F64 = 1.0,
+  scenes_after: Map<Int, List<Surface>> = Map(),
+}
 
 Windy is Instrument {
   fn laser_on(edit self) -> Instrument.laser_on {
@@ -18,6 +24,7 @@ Windy is Instrument {
   }
 
   fn shoot(edit self, tone: Tone, beam: Beam) -> Instrument.shoot {
+    if @scenes_after.get(@simulator.shots) is some(scene) { @simulator.scene = scene }
     @simulator.scene[0].millimeters += @mm_per_shot
     @simulator.scene[0].share *= @fading
     with Instrument = edit @simulator { Instrument.shoot(tone, beam) }
@@ -55,6 +62,34 @@ test "nor is a wall that fades" {
     sighting = with Instrument = edit device { driver.measure_past_leaf() } catch _ { continue }
     expect sighting is :lone(distance) | :shared(distance) and (distance - 46_000).abs() <= 25
   }
+}
+
+fn replaced(
+  take scene: List<Surface>,
+  shots: Int,
+  take later: List<Surface>,
+  seed: Int = 0,
+) -> Windy {
+  Windy { simulator: Simulator(scene, seed), scenes_after: Map.of_pairs([(shots, later)]) }
+}
+
+// All eight tones are read in sixteen shots.
+test "a pair that changes before it's read again is refused, whatever the range" {
+  (wall, leaf) = (glowing(42_000, 1_000.0), glowing(6_480, 570.0))
+  (later, shots) = each(
+    (glowing(6_480, 300.0), 17),
+    (glowing(6_480, 9_000.0), 17),  // This saturates.
+    (glowing(6_500, 570.0), 18),
+  )
+
+  range = each(Range {}, Range { nearest: 50_000 }, Range { farthest: 40_000 })
+  expect replaced([wall, leaf], 16, [wall, later]).past_leaf(range) == ("leaf_in_beam", shots)
+}
+
+test "a shared distance or a refusal stays, though the scene has changed" {
+  wall = glowing(42_000, 1_000.0)
+  expect replaced([wall, glowing(6_480, 60.0)], 16, [wall]).past_leaf() == ("shared(42000)", 17)
+  expect replaced([glowing(868_526, 2_000.0)], 16, [wall]).past_leaf() == ("disagreement", 17)
 }
 
 // A faint echo is the easiest to take for a pair, and so is one that changes by little more than
