@@ -116,3 +116,38 @@ test "no lone surface that steadily moves, fades or brightens is said to be behi
 fn either_way(edit rng: random.Rng) -> F64 {
   (1.0 + 2.0 * rng.float()) / if rng.chance(0.5) { 3.0 } else { -3.0 }
 }
+
+// Returns what a new driver's ordinary measurement gives, and the shots that it took.
+fn Windy.ordinary(take self, range: Range = Range {}) -> (Text, Int) {
+  var driver = Rangefinder(), device = self
+  text = with Instrument = edit device { "{driver.measure(range)}" } catch refusal { refusal.name }
+  if device.simulator.is_laser_on { panic("the laser was left on") }
+  (text, device.simulator.shots)
+}
+
+// These two are about equally bright.
+const far_wall = Surface { millimeters: 50_600.0 }
+const hiding_leaf = Surface { millimeters: 29_180.0, reflectance: 0.1 }
+
+test "a leaf that hides the wall partway through is refused, whatever the range" {
+  device = replaced([far_wall], 3, [hiding_leaf])
+  range = each(Range {}, Range { nearest: 60_000 }, Range { farthest: 40_000 })
+  expect device.ordinary(range) == ("leaf_in_beam", 13)
+  expect device.past_leaf(range) == ("leaf_in_beam", 13)
+}
+
+test "a series skips that round" {
+  var driver = Rangefinder(), device = replaced([far_wall], 3, [hiding_leaf])
+  with Instrument = edit device {
+    expect driver.measure_series(5, Range { nearest: 40_000 }) fails :too_near
+  }
+
+  expect not device.simulator.is_laser_on
+}
+
+test "it's refused whatever the noise, and whether the leaf comes or goes" {
+  (first, later) = each((far_wall, hiding_leaf), (hiding_leaf, far_wall))
+  for seed in 0..200 {
+    expect replaced([first], 3, [later], seed).ordinary().0.to_int() is none
+  }
+}
