@@ -1,7 +1,7 @@
 // Measures scenes that change during a measurement, using only what an importer can see.
 import random
 import rangefinder { Range, Rangefinder }
-import ../helpers { glowing }
+import ../helpers { glowing, is_near }
 import ../instrument { Beam, Instrument, Tone }
 import ../simulator { Simulator, Surface }
 
@@ -60,7 +60,7 @@ test "nor is a wall that fades" {
     var driver = Rangefinder(), device = Windy { simulator, fading: 0.97 }
     if seed == 0 { expect device.past_leaf() == ("leaf_in_beam", 17) }
     sighting = with Instrument = edit device { driver.measure_past_leaf() } catch _ { continue }
-    expect sighting is :lone(distance) | :shared(distance) and (distance - 46_000).abs() <= 25
+    expect sighting is :lone(distance) | :shared(distance) and is_near(distance, 46_000, 25)
   }
 }
 
@@ -150,4 +150,20 @@ test "it's refused whatever the noise, and whether the leaf comes or goes" {
   for seed in 0..200 {
     expect replaced([first], 3, [later], seed).ordinary().0.to_int() is none
   }
+}
+
+// Two surfaces that are equally bright only give themselves away by their lags.
+test "no gap gives a blend when one surface takes another's place, after any tone" {
+  set_time_limit(120s)
+  (strength, shots) = (each(150.0, 750.0, 3_000.0), each(1, 3, 5, 7, 9))
+  var blends = List<Int>()
+  for gap in 0..95_000 by 7 {
+    var first = 96_000, later = 96_000 - gap
+    if gap % 2 == 1 { swap(edit first, edit later) }
+    device = replaced([glowing(first, strength)], shots, [glowing(later, strength)], seed: gap)
+    found = device.ordinary().0.to_int() else continue
+    if not is_near(found, first, 25) and not is_near(found, later, 25) { blends.push(gap) }
+  }
+
+  expect blends == []
 }
