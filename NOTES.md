@@ -9,7 +9,7 @@ These hold for all three ways to measure: the ordinary one, past a leaf, and a s
 
 1. I get a distance only when exactly one candidate in range agrees with every accepted frequency. Past a leaf, a candidate can be a pair of surfaces that fits all eight. In a series, that goes for each distance in the mean.
 2. For a lone surface within 120 m, one bad frequency never gives me a distance that's over 25 mm from the truth.
-3. When one leaf shares the beam with a wall within 120 m, and no frequency has slipped, I get a refusal or one real surface, and not a blend of the leaf and the wall. One real surface means within 25 mm of one.
+3. When one leaf shares the beam with a wall within 120 m, and no frequency has slipped, I get a refusal or one real surface, and not a blend of the leaf and the wall. One real surface means within 25 mm of one. If the scene changes during a measurement, I'm promised no more than that tones are read again, as below.
 4. A saturated sample never contributes to a distance.
 5. The laser is off after every outcome.
 6. A stale internal reference is measured again before it's used.
@@ -36,11 +36,12 @@ These hold for all three ways to measure: the ordinary one, past a leaf, and a s
 - A refusal isn't retried, though a series goes on to its next round. The attenuation and any usable references are kept for the next measurement.
 
 ## Other rules for reading a tone again
-- It's read at the attenuation that it had, with a fresh reference, and however faint it has become. Anything that stops that reading is refused with its own reason. The attenuation that's kept doesn't move.
+- If a distance took more than the five main tones, 1.2 MHz is read again before the range is applied. If it has changed, that's refused as `leaf_in_beam` at once, past a leaf too.
+- A tone is read again at the attenuation that it had, with a fresh reference, and however faint it has become. Anything that stops that reading is refused with its own reason. The attenuation that's kept doesn't move.
 - It has changed if it now saturates, or no one echo could have given both readings, within the noise, drift and gain that README.md allows. Each reading may have the whole drift. A reference's noise only counts if the two have different references.
 
 ## Other rules past a leaf
-- It begins as an ordinary measurement, and ends as one, in the same shots, unless that would be refused as `leaf_in_beam`, `disagreement` or `ambiguous`. Then it reads the tones that are left, and only judges once it has all eight.
+- It begins as an ordinary measurement, and ends as one, in the same shots, unless that would be refused for uneven brightness, `disagreement` or `ambiguous`. Then it reads the tones that are left, and only judges once it has all eight.
 - Before it looks for a pair, it reads 1.2 MHz and then 246 MHz again, stopping if one has changed. If so, two placed surfaces are refused as `leaf_in_beam`, whatever the range. A shared answer or another refusal stays. The search only uses the first readings.
 - From that point an echo under 100 still counts, including the one that showed the leaf. An echo that's weak one step after it saturated is refused at once, as is anything else that stops a reading, each with its own reason.
 - A pair is two still surfaces within 120 m, each of any brightness. It fits if it could have given all eight tones' lags and strengths, within the noise, drift and gain that README.md allows. No tone is outvoted.

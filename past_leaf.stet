@@ -26,7 +26,7 @@ pub fn Rangefinder.measure_past_leaf(edit self, range: Range = Range {}) -> Sigh
   }
 
   claim if succeeds and result is :lone(distance) {
-    is_accurate(distance) and has_read_enough() and has_accepted_enough()
+    is_accurate(distance) and has_read_enough() and has_accepted_enough() and is_confirmed()
   }
 
   // **What's placed** is the answer, unless it's a pair in a scene that has changed. The range only

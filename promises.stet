@@ -31,7 +31,16 @@ spec fn is_accurate(answer: Int) -> Bool {
 // The five main tones were read, and at least one more if any reading was weak.
 spec fn has_read_enough() -> Bool {
   (every tone: Tone { not is_main(tone) or reference.window(tone) returned _ })
-    and (are_all_strong() or any reference.window(tone, _, _) returned _ { not is_main(tone) })
+    and (are_all_strong() or has_read_extra_tone())
+}
+
+spec fn has_read_extra_tone() -> Bool {
+  any reference.window(tone, _, _) returned _ { not is_main(tone) }
+}
+
+// Only the main tones were read, or else 1.2 MHz was read again and hadn't changed.
+spec fn is_confirmed() -> Bool {
+  not has_read_extra_tone() or Rangefinder.has_changed(tone: :mhz_1) returned false
 }
 
 // They're written out, so that a change to the table of tones can't change the promise.
@@ -49,6 +58,12 @@ spec fn are_all_strong() -> Bool {
   }
 }
 
+spec fn are_equally_bright() -> Bool {
+  every brightness.of(_, _) returned one {
+    every brightness.of(_, _) returned other { one.least <= other.most }
+  }
+}
+
 spec fn fits_every_echo(seen: Brightness) -> Bool {
   seen.least <= seen.most
     and every brightness.of(_, _) returned one { one.least <= seen.least and seen.most <= one.most }
@@ -56,14 +71,16 @@ spec fn fits_every_echo(seen: Brightness) -> Bool {
 
 spec fn is_true_reason(reason: Refusal) -> Bool {
   match reason {
-    :leaf_in_beam => has_flickered() or every truth: Size { not could_give_every_echo(truth) }
+    :leaf_in_beam => has_flickered()
+      or Rangefinder.has_changed returned true
+      or every truth: Size { not could_give_every_echo(truth) }
     :too_faint => any Instrument.shoot(_, beam) returned :sample(echo) {
       beam == :outside(0) and echo.strength < 100
     }
     :too_bright => last Instrument.shoot(_, beam) returned :sample(echo)
       and beam == :outside(15)
       and echo.strength >= 4_095
-    :too_near | :too_far => last verdict.judge(_) returned :settled(_)
+    :too_near | :too_far => last verdict.judge(_) returned :settled(_) and is_confirmed()
     :disagreement => not could_be_settled()
     :ambiguous => last verdict.judge(windows) returned :doubtful(_)
       and every tone: Tone { windows[Int(tone)] is not none }
@@ -72,10 +89,20 @@ spec fn is_true_reason(reason: Refusal) -> Bool {
       and not (256 <= internal.strength < 4_095)
     :drifting => last Instrument.shoot(tone, beam) returned :sample(internal)
       and beam == :internal
-      and last Attenuator.catch_echo(_, echo_tone) returned echo
+      and is_stale_for_last_echo(tone, internal)
+    :instrument_fault => Instrument.laser_on returned :fault or Instrument.shoot returned :fault
+  }
+}
+
+spec fn is_stale_for_last_echo(tone: Tone, internal: Sample) -> Bool {
+  if attenuator.catch_again called {
+    last attenuator.catch_again(echo_tone, _) returned some(echo)
       and echo_tone == tone
       and are_far_apart(echo.sample, internal)
-    :instrument_fault => Instrument.laser_on returned :fault or Instrument.shoot returned :fault
+  } else {
+    last Attenuator.catch_echo(_, echo_tone) returned echo
+      and echo_tone == tone
+      and are_far_apart(echo.sample, internal)
   }
 }
 

@@ -65,11 +65,7 @@ pub fn Rangefinder.measure(edit self, range: Range = Range {}) -> Millimeters fa
   claim if succeeds { has_accepted_enough() }
 
   // **No two echoes** behind a distance differ in brightness by more than the noise allows.
-  claim if succeeds {
-    every brightness.of(_, _) returned one {
-      every brightness.of(_, _) returned other { one.least <= other.most }
-    }
-  }
+  claim if succeeds { are_equally_bright() }
 
   claim before reference.window(_, sample, internal) {
     last brightness.of(echo, internal) returned _ and echo.sample == sample
@@ -82,10 +78,20 @@ pub fn Rangefinder.measure(edit self, range: Range = Range {}) -> Millimeters fa
       and is_reference_for(tone, echo.sample, internal, old @references[Int(tone)])
   }
 
-  // **A refusal** gives a true reason, and only the range can refuse a settled distance.
+  // **1.2 MHz is read again** if the distance took more than the main tones, and only then.
+  claim if succeeds { is_confirmed() }
+  claim if Rangefinder.has_changed returned true { fails :leaf_in_beam }
+  claim before Rangefinder.has_changed(_, tone, first) {
+    tone == :mhz_1
+      and has_read_extra_tone()
+      and not Rangefinder.has_changed called
+      and is_reading_of(:mhz_1, first, old @references[Int(Tone.mhz_1)])
+  }
+
+  // **A refusal** gives a true reason, and only the range can refuse a confirmed distance.
   claim if fails reason { is_true_reason(reason) }
   claim every verdict.judge(_) returned found {
-    if found is :settled(fix) {
+    if found is :settled(fix) and is_confirmed() {
       if fix.millimeters < range.nearest {
         fails :too_near
       } else if fix.millimeters > range.farthest {
@@ -97,11 +103,18 @@ pub fn Rangefinder.measure(edit self, range: Range = Range {}) -> Millimeters fa
   }
 
   // **No shot** is taken once the answer is known, whether that's a distance or a refusal.
-  claim before Instrument.shoot(_, _) { not verdict.judge returned :settled(_) }
+  claim before Instrument.shoot(tone, _) {
+    if verdict.judge returned :settled(_) {
+      tone == :mhz_1 and has_read_extra_tone() and not Rangefinder.has_changed returned _
+    } else {
+      not reference.window(tone) returned _
+    }
+  }
+
   claim before Instrument.shoot(_, _) { could_be_settled() }
-  claim before Instrument.shoot(tone, _) { not reference.window(tone) returned _ }
   claim before Instrument.shoot(tone, beam) {
-    match beam {
+    // `has_changed` accounts for its own shots.
+    verdict.judge returned :settled(_) or match beam {
       :outside(setting) => is_between_tones() or is_better_setting(tone, setting)
       :internal => needs_reference(tone, old @references[Int(tone)])
     }
@@ -187,12 +200,65 @@ fn Taken.has_weak_sample(self) -> Bool {
   })
 }
 
+fn Taken.reading(self, tone: Tone) -> Reading {
+  proved require @readings[Int(tone)] is not none
+  claim never panics
+
+  @readings[Int(tone)] else panic("the tone has been read")
+}
+
+fn Taken.has_extra_tone(self) -> Bool {
+  Tone.all.any(tone => not tone.is_main and @readings[Int(tone)] is not none)
+}
+
 fn Rangefinder.find_distance(edit self, edit taken: Taken) -> Position fails Refusal {
+  proved require taken == Taken {}
+  claim if succeeds {
+    is_accurate(result) and has_read_enough() and has_accepted_enough() and is_confirmed()
+  }
+
+  claim if fails reason { is_true_reason(reason) }
+  claim keeps_new_references(@references) and are_kept_or_new(@references, old @references)
+  claim are_real_readings(taken, old @references)
+  claim if fails reason and could_be_pair(reason, taken) {
+    covers_every_shot(taken) and not Rangefinder.has_changed called
+  }
+
+  distance = @settle(edit taken)
+
+  // Doubt may mean that another surface has taken the first one's place. If the two are equally
+  // bright, tones from before and after can still agree on a distance where neither is.
+  if taken.has_extra_tone() and @has_changed(:mhz_1, taken.reading(:mhz_1)) { fail :leaf_in_beam }
+
+  distance
+}
+
+// Reads tones until they leave no doubt about the distance.
+fn Rangefinder.settle(edit self, edit taken: Taken) -> Position fails Refusal {
   proved require taken == Taken {}
   claim if succeeds {
     is_accurate(result) and has_read_enough() and has_accepted_enough()
   }
 
+  claim if succeeds {
+    not taken.is_uneven
+      and taken.readings[Int(Tone.mhz_1)] is not none
+      and taken.has_extra_tone() == has_read_extra_tone()
+  }
+
+  claim if succeeds {
+    any verdict.judge(windows) returned :settled(fix) {
+      result == fix.millimeters
+        and verdict.is_sound(fix, windows)
+        and verdict.is_near_truth(result, windows)
+    }
+  }
+
+  claim every verdict.judge(_) returned found {
+    if found is :settled(fix) { succeeds and result == fix.millimeters }
+  }
+
+  claim if succeeds { are_equally_bright() }
   claim if fails reason { is_true_reason(reason) }
   claim keeps_new_references(@references) and are_kept_or_new(@references, old @references)
   claim are_real_readings(taken, old @references)
@@ -207,6 +273,7 @@ fn Rangefinder.find_distance(edit self, edit taken: Taken) -> Position fails Ref
     invariant seen.possible == brightness.unknown or reference.window called
     invariant are_real_readings(taken, old @references) and covers_every_shot(taken)
     invariant are_kept_or_new(@references, old @references) and not taken.is_uneven
+    invariant are_same_tones(taken, windows)
     decreases windows.count(window => window is none)
 
     if required_tone(windows, seen) is some(tone) {
@@ -324,6 +391,11 @@ fn Rangefinder.has_changed(edit self, tone: Tone, first: Reading) -> Bool fails 
     other == tone or @references[Int(other)] == old @references[Int(other)]
   }
 
+  claim if fails reason {
+    reason is :too_bright | :bad_reference | :drifting | :instrument_fault
+      and is_true_reason(reason)
+  }
+
   // It has changed if it now saturates, or differs from a new reading with a fresh reference.
   claim before attenuator.catch_again(caught, echo) { caught == tone and echo == first.echo }
   claim before observation.differ(compared, one, other) {
@@ -333,6 +405,15 @@ fn Rangefinder.has_changed(edit self, tone: Tone, first: Reading) -> Bool fails 
   claim if succeeds {
     result == (attenuator.catch_again returned none or observation.differ returned true)
       and (result or observation.differ returned false)
+  }
+
+  // The only other shot replaces a missing or stale reference.
+  claim before Instrument.shoot(_, beam) {
+    if attenuator.catch_again returned _ {
+      beam == :internal
+        and last attenuator.catch_again(_, _) returned some(echo)
+        and if old @references[Int(tone)] is some(kept) { are_far_apart(echo.sample, kept) }
+    }
   }
 
   echo = attenuator.catch_again(tone, first.echo) else return true

@@ -18,17 +18,23 @@ test "a wall takes ten shots at first, and five while the references last" {
   expect is_near(rig.measure(), 42_000, 1) and rig.last_shots == 5
 }
 
-test "a weak echo takes twelve shots at first, and six while the references last" {
+test "a weak echo takes thirteen shots at first, and seven while the references last" {
   var rig = Rig([glowing(95_000, each(250.0, 400.0))], seed: each(0..20))
-  expect is_near(rig.measure(), 95_000, 2) and rig.last_shots == 12
-  expect is_near(rig.measure(), 95_000, 2) and rig.last_shots == 6
+  expect is_near(rig.measure(), 95_000, 2) and rig.last_shots == 13
+  expect is_near(rig.measure(), 95_000, 2) and rig.last_shots == 7
 }
 
-test "a weak reference does too" {
+test "a wall at 80 m is that weak" {
+  var rig = Rig([wall(80_000)])
+  expect is_near(rig.measure(), 80_000, 2) and rig.last_shots == 13
+  expect is_near(rig.measure(), 80_000, 2) and rig.last_shots == 7
+}
+
+test "a weak reference takes as many" {
   var rig = Rig([wall(42_000)], seed: each(0..20))
   rig.simulator.internal_strength = 500
-  expect is_near(rig.measure(), 42_000, 1) and rig.last_shots == 12
-  expect is_near(rig.measure(), 42_000, 1) and rig.last_shots == 6
+  expect is_near(rig.measure(), 42_000, 1) and rig.last_shots == 13
+  expect is_near(rig.measure(), 42_000, 1) and rig.last_shots == 7
 }
 
 test "a stale reference is measured again, and the new one is kept" {
@@ -196,11 +202,23 @@ test "a slip too small to notice can move a wall out of range" {
   expect is_near(rig.measure(), 99_992, 1)
 }
 
-test "a slip takes one more tone to outvote" {
+test "a slip takes one more tone to outvote, and 1.2 MHz again" {
   var rig = Rig([wall(42_000)])
-  rig.simulator.slips[:mhz_1] = 20_000
-  _ = rig.measure()
-  expect is_near(rig.measure(), 42_000, 1) and rig.last_shots == 6
+  rig.simulator.slips[each(Tone.mhz_1, :mhz_678)] = 20_000
+  expect rig.measure() == 42_000 and rig.last_shots == 13
+  expect is_near(rig.measure(), 42_000, 1) and rig.last_shots == 7
+}
+
+test "a still wall isn't taken to have changed if noise saturates 1.2 MHz when it's read again" {
+  var retried = 0
+  for seed in 0..200 {
+    var rig = Rig([glowing(42_000, 4_095.0)], seed)
+    rig.simulator.slips[:mhz_678] = 20_000
+    expect rig.measure() == 42_000
+    if rig.last_shots == 14 { retried += 1 }
+  }
+
+  expect retried >= 30
 }
 
 test "two slips are refused" {
@@ -285,7 +303,7 @@ test "no gap between a faint wall and a leaf gives a distance between them" {
 test "two fine tones that differ by less than the others can tell leave it ambiguous" {
   var rig = Rig([wall(95_000, reflectance: 0.25)])
   rig.simulator.slips[:mhz_678] = 3_000  // This is 10 mm.
-  expect is_near(rig.measure(), 95_007, 1) and rig.last_shots == 12
+  expect is_near(rig.measure(), 95_007, 1) and rig.last_shots == 13
 
   // A hint of a leaf has the finest tone read too.
   rig.simulator.scene.push(glowing(95_000 - 7_350, 8.0))

@@ -45,3 +45,7 @@ spec fn are_real_readings(taken: Taken, kept: [Reference?; slot_count]) -> Bool 
 spec fn covers_every_shot(taken: Taken) -> Bool {
   every Instrument.shoot(tone, _) returned _ { taken.readings[Int(tone)] is not none }
 }
+
+spec fn are_same_tones(taken: Taken, windows: Windows) -> Bool {
+  every slot in 0..slot_count { (taken.readings[slot] is none) == (windows[slot] is none) }
+}

@@ -22,7 +22,7 @@ test "equal surfaces 30 mm apart are noticed" {
 
 // A fainter wall is left out, since its wide windows call for more tones with or without a hint.
 test "noise alone hardly ever passes for a hint of a leaf" {
-  (strength, shots) = each((300.0, 12), (3_000.0, 10))
+  (strength, shots) = each((300.0, 13), (3_000.0, 10))
   var rig = Rig([glowing(42_000, strength)]), longer = 0
   for _ in 0..1_000 {
     rig.simulator.wait(1m)
@@ -82,11 +82,11 @@ test "two or three leaves anywhere in the beam don't blend with the wall" {
 
 test "a leaf that's too faint to be sure of has every tone read" {
   var rig = Rig([glowing(42_000, 200.0), glowing(42_000 - 7_350, 8.0)])
-  expect is_near(rig.measure(), 42_000, 2) and rig.last_shots == 16
+  expect is_near(rig.measure(), 42_000, 2) and rig.last_shots == 17
 }
 
 test "a weak echo has every tone read before one is outvoted" {
-  (strength, shots) = each((600.0, 16), (700.0, 12))
+  (strength, shots) = each((600.0, 17), (700.0, 13))
   var rig = Rig([glowing(42_000, strength)])
   rig.simulator.slips[Tone.mhz_1] = 20_000
   expect is_near(rig.measure(), 42_000, 1) and rig.last_shots == shots

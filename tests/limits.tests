@@ -80,7 +80,7 @@ test "a reference is used from a strength of 256 until it saturates, and otherwi
 }
 
 test "all eight tones are read if noise could hide a fifth of the brightness" {
-  (echo, internal, shots) = each((104, 3_000, 12), (101, 3_000, 16), (165, 256, 12), (160, 256, 16))
+  (echo, internal, shots) = each((104, 3_000, 13), (101, 3_000, 17), (165, 256, 13), (160, 256, 17))
   var driver = Rangefinder(), device = Exact { echo: u16(echo), internal: u16(internal) }
   found = with Instrument = edit device { driver.measure() }
   expect (found - 42_000).abs() <= 2 and device.shots == shots
@@ -89,5 +89,5 @@ test "all eight tones are read if noise could hide a fifth of the brightness" {
 test "frequencies are added when a faint echo and a dim reference leave doubt" {
   var driver = Rangefinder(), device = Exact { echo: 100, internal: 256 }
   found = with Instrument = edit device { driver.measure() }
-  expect (found - 42_000).abs() <= 2 and device.shots > 12
+  expect (found - 42_000).abs() <= 2 and device.shots > 13
 }

@@ -1,6 +1,6 @@
 // Runs the driver against instruments that misbehave, using only what an importer can see.
 import rangefinder { Rangefinder }
-import ../helpers { glowing }
+import ../helpers { glowing, is_near }
 import ../instrument { Beam, Instrument, Sample, Tone }
 import ../simulator { Simulator, Surface }
 
@@ -89,6 +89,22 @@ test "a restart between an echo and the reference that's taken for it is refused
 test "a restart between two tones doesn't spoil the measurement" {
   var instrument = Tampered { simulator: Simulator([wall]), restarts_after: each(2, 4, 6, 8) }
   expect outcome(edit instrument) == "42000"
+}
+
+// It's weak, so 1.2 MHz is read again after twelve shots.
+const far_wall = Surface { millimeters: 80_000.0 }
+
+test "a tone that's read again after a restart takes a new reference, and hasn't changed" {
+  var instrument = Tampered { simulator: Simulator([far_wall]), restarts_after: 12 }
+  expect outcome(edit instrument).to_int() is some(distance) and is_near(distance, 80_000, 2)
+  expect instrument.simulator.shots == 14
+}
+
+test "anything that stops that reading is refused with its own reason" {
+  var instrument = Tampered { simulator: Simulator([far_wall]), restarts_after: 12 }
+  shots = each(12, 13)
+  instrument.simulator.breaks_after = shots
+  expect outcome(edit instrument) == "instrument_fault" and instrument.simulator.shots == shots
 }
 
 // Nothing provides the port here, so each answer is generated.

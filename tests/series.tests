@@ -79,16 +79,17 @@ test "a series can have from one round to twenty" {
 }
 
 test "the mean is to the nearest millimeter, and a half goes up" {
-  start = Site([Surface { millimeters: 80_000.5 }])
+  var start = Site(clear())
+  start.device.scenes_after = Map.of_pairs([(10, [wall(42_001)]), (20, clear())])
   var site = copy start
-  for expected in [80_000, 80_001, 80_001, 80_000, 80_000, 80_000] {
+  for expected in [42_000, 42_001, 42_001, 42_000, 42_000, 42_000] {
     expect site.measure() == expected
   }
 
   site = copy start
-  expect site.series(2) == (booked(80_001, count: 2, spread: 1), 18)
+  expect site.series(2) == (booked(42_001, count: 2, spread: 1), 15)
   site = copy start
-  expect site.series(6) == (booked(80_000, count: 6, spread: 1), 42)
+  expect site.series(6) == (booked(42_000, count: 6, spread: 1), 35)
 }
 
 test "the spread is the largest distance less the smallest, in whatever order they came" {
@@ -221,7 +222,7 @@ test "a series gives what measuring by hand does, in the same shots" (
 }
 
 // The leaf takes the whole beam for the last of the rounds, and its echo is as strong as the
-// wall's. That's 1,000 for strong rounds of five shots, or 300 for weak ones of six.
+// wall's. That's 1,000 for strong rounds of five shots, or 300 for weak ones of seven.
 fn hidden_at_last(gap: Int, round_count: RoundCount, strength: F64 = 1_000.0) -> Outcome {
   var site = Site([glowing(42_000, strength)]), earlier = copy site
   (_, shots) = earlier.series(round_count - 1)
