@@ -242,6 +242,26 @@ test "a range that leaves that leaf out gives the wall" {
   expect site.series(range: Range { nearest: 20_000 }) == (booked(42_000, count: 2), 31)
 }
 
+test "rounds on three surfaces aren't averaged, though their mean is on one" {
+  var site = Site(clear())
+  site.device.scenes_after = Map.of_pairs([(10, [wall(36_000)]), (15, [wall(30_000)])])
+  var narrowed = copy site
+  expect site.series(3) == (Outcome.refused(:leaf_in_beam), 15)
+  expect narrowed.series(3, Range { nearest: 40_000 }) == (booked(42_000, count: 1), 20)
+}
+
+test "one round in twenty may be 50 mm from the others, and no more" {
+  (last, expected) = each(
+    (41_950, booked(41_998, count: 20, spread: 50)),
+    (41_949, Outcome.refused(:leaf_in_beam)),
+    (41_700, Outcome.refused(:leaf_in_beam)),
+  )
+
+  var site = Site(clear())
+  site.device.scenes_after[100] = [wall(last)]
+  expect site.series(20) == (expected, 105)
+}
+
 test "no gap between a wall and a leaf that hides it for a round gives a blend" {
   (round_count, strength) = (each(2, 5, 20), each(300.0, 1_000.0))
   for gap in 0..1_000 {
