@@ -36,6 +36,12 @@ pub fn Rangefinder.measure_series(
   claim if succeeds { range.nearest <= result.mean <= range.farthest }
   claim if succeeds { is_close_to_one(result.mean, given_rounds()) }
 
+  // No distance that went into it is over 50 mm from it, and the spread is no more than that.
+  claim if succeeds {
+    result.spread <= 50
+      and every round in given_rounds() { (round.distance - result.mean).abs() <= 50 }
+  }
+
   // It's no farther from the truth than the worst round, wherever that is, to the micrometer.
   claim if succeeds {
     every truth: Int {
