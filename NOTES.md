@@ -1,7 +1,6 @@
 # Notes
 
 ## Open questions
-- **What should a series give if its rounds found different surfaces?** A leaf that hides the wall for a round gives its own distance, so the ticket's mean could be meters from both. Rule 3 is taken to win, so that's refused as `leaf_in_beam`. The wall's rounds aren't picked out, since the ticket only skips refusals. A mean that's still within 25 mm of a surface is given, however wide the spread, so rule 1 is taken to be about each round.
 - **Has a tone changed if noise alone saturates it?** A tone that now saturates has changed, but a still scene never has, and noise and gain can saturate an echo that was 3,995 or more. Rule 14 is taken to win, so just such an echo is read once more, a step higher, and judged by that. If there's no higher step, it's `too_bright`.
 
 ## Rules that must always hold
@@ -21,6 +20,7 @@ These hold for all three ways to measure: the ordinary one, past a leaf, and a s
 12. A series of one round gives the ordinary measurement's distance or refusal, in the same shots.
 13. A series never takes more rounds than I asked for.
 14. A scene that holds still, within the instrument's limits, is never judged to have changed.
+15. A series never gives a spread over 50 mm.
 
 ## Other rules
 - At most one frequency is outvoted. That takes five that agree, and none is left out if either of two could be the bad one.
@@ -58,5 +58,6 @@ These hold for all three ways to measure: the ordinary one, past a leaf, and a s
 - It gives the mean of the rounds' distances, to the nearest millimeter with a half going up, how many there were, and the largest less the smallest.
 - A refused round is skipped, and isn't made up for. If every round was refused, the reason is the last one's.
 - `instrument_fault` or `bad_reference` ends it at once with that reason, even if earlier rounds gave distances.
+- As soon as two rounds' distances are over 50 mm apart, it ends as `leaf_in_beam`. The wall's rounds aren't picked out.
 - The mean has to be within 15 mm of some round's distance, or 5 mm if that round had a weak echo or reference. Otherwise it's refused as `leaf_in_beam`. Rule 3 needs that, since a leaf that goes unnoticed can already put a round up to 10 mm from its surface, or 20 mm if it's weak.
-- That's only judged after the last round, since any round can move the mean or end the series.
+- The mean is only judged after the last round, since any round can move the mean or end the series.

@@ -201,6 +201,12 @@ spec fn is_instrument_to_blame() -> Bool {
 // The rounds that gave a distance, in order.
 spec fn given_rounds() -> [Round] { Rangefinder.take_round.calls.filter_map(call => call.result) }
 
+spec fn are_mixed(rounds: [Round]) -> Bool {
+  any one in rounds {
+    any other in rounds { one.distance - other.distance > 50 }
+  }
+}
+
 spec fn is_summary(series: Series, rounds: [Round]) -> Bool {
   // The exact mean is at most half a millimeter under this one, and less than half over it.
   excess = rounds.sum(round => round.distance) - series.mean * rounds.size

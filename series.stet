@@ -4,6 +4,9 @@ part of rangefinder
 
 pub type RoundCount = Int where 1 <= it <= 20
 
+// Rounds that are more millimeters apart than this can't both be within 25 mm of one surface.
+const max_spread = 50
+
 // What a series gives for the field book.
 pub data Series {
   // To the nearest millimeter, with a half going up.
@@ -15,18 +18,23 @@ pub data Series {
 }
 
 // Takes this many ordinary measurements, and skips the refused ones unless the instrument is to
-// blame. If every one is refused, it fails with the last one's reason. If their mean could be a
-// blend of two surfaces, it fails with `leaf_in_beam`.
+// blame. If every one is refused, it fails with the last one's reason. It fails with `leaf_in_beam`
+// as soon as two distances are over 50 mm apart, or if their mean could be a blend of two surfaces.
 pub fn Rangefinder.measure_series(
   edit self,
   round_count: RoundCount,
   range: Range = Range {},
 ) -> Series fails Refusal uses instrument.Instrument {
   // **The rounds** all use the caller's range, and there are as many as were asked for, unless the
-  // instrument ends the series. Then none follows.
+  // instrument or two that are far apart end the series. Then none follows.
   claim Rangefinder.take_round.calls.size <= round_count
-  claim Rangefinder.take_round.calls.size == round_count or is_instrument_to_blame()
-  claim before Rangefinder.take_round(_, used) { used == range and not is_instrument_to_blame() }
+  claim Rangefinder.take_round.calls.size == round_count
+    or is_instrument_to_blame()
+    or are_mixed(given_rounds())
+  claim before Rangefinder.take_round(_, used) {
+    used == range and not is_instrument_to_blame() and not are_mixed(given_rounds())
+  }
+
   claim never uses Instrument except [Rangefinder.take_round]
 
   // **The three numbers** are those of the rounds that gave distances.
@@ -52,13 +60,15 @@ pub fn Rangefinder.measure_series(
   }
 
   // **A refusal** is the last round's if that ended the series, or if no round gave a distance.
-  // The only other is for a mean that's close to no round.
+  // The only others are for rounds that are far apart, and a mean that's close to no round.
   claim if is_instrument_to_blame() or given_rounds().is_empty() { fails }
   claim if fails reason {
     if is_instrument_to_blame() {
       reason is :instrument_fault | :bad_reference and Rangefinder.take_round failed reason
     } else if given_rounds().is_empty() {
       Rangefinder.take_round failed reason
+    } else if are_mixed(given_rounds()) {
+      reason == :leaf_in_beam
     } else {
       reason == :leaf_in_beam
         and last summarize(_) returned series
@@ -79,7 +89,7 @@ pub fn Rangefinder.measure_series(
 
   var rounds = List<Round>()
   for done in 0..round_count {
-    invariant rounds == given_rounds()
+    invariant rounds == given_rounds() and not are_mixed(rounds)
 
     round = @take_round(range) catch refusal {
       is_last = done + 1 == round_count
@@ -87,10 +97,14 @@ pub fn Rangefinder.measure_series(
       continue
     }
 
+    // A leaf that hides the wall for a whole round gives a good distance of its own.
+    if rounds.any(earlier => (round.distance - earlier.distance).abs() > max_spread) {
+      fail :leaf_in_beam
+    }
+
     rounds.push(round)
   }
 
-  // A leaf that hides the wall for a whole round gives a good distance of its own.
   series = summarize(rounds)
   if not rounds.any(round => round.vouches_for(series.mean)) { fail :leaf_in_beam }
   series

@@ -196,10 +196,14 @@ fn Site.by_hand(edit self, round_count: Int, range: Range) -> Outcome {
       distances.clear()
       break
     }
+
+    distances.sort()
+    if distances is [smallest, .., largest] and largest - smallest > 50 {
+      return :refused(:leaf_in_beam)
+    }
   }
 
   if distances.is_empty() { return :refused(refusals[refusals.size - 1]) }
-  distances.sort()
   mean = (F64(distances.sum()) / F64(distances.size)).round().to_int() else panic("it's finite")
   booked(mean, distances.size, spread: distances[distances.size - 1] - distances[0])
 }
@@ -214,6 +218,11 @@ test "a series gives what measuring by hand does, in the same shots" (
   // The beam misses everything for a while.
   site.device.scenes_after[rng.below(40)] = []
   site.device.scenes_after[rng.below(80)] = site.device.simulator.scene
+
+  // Something much nearer may take the beam.
+  if rng.chance(0.3) {
+    site.device.scenes_after[rng.below(80)] = [wall(rng.below(20_000))]
+  }
 
   var ordinary = copy site
   expected = ordinary.by_hand(round_count, range)
@@ -233,7 +242,7 @@ fn hidden_at_last(gap: Int, round_count: RoundCount, strength: F64 = 1_000.0) ->
 test "a leaf that hides the wall for some rounds isn't averaged with it" {
   var site = Site(clear())
   site.device.scenes_after[15] = [wall(6_480, reflectance: 0.2)]
-  expect site.series() == (Outcome.refused(:leaf_in_beam), 31)
+  expect site.series() == (Outcome.refused(:leaf_in_beam), 21)
 }
 
 test "a range that leaves that leaf out gives the wall" {
@@ -248,6 +257,13 @@ test "rounds on three surfaces aren't averaged, though their mean is on one" {
   var narrowed = copy site
   expect site.series(3) == (Outcome.refused(:leaf_in_beam), 15)
   expect narrowed.series(3, Range { nearest: 40_000 }) == (booked(42_000, count: 1), 20)
+}
+
+test "any two rounds that are over 50 mm apart end it, though each is near the one before" {
+  var site = Site(clear())
+  site.device.scenes_after = Map.of_pairs([(10, [wall(42_026)]), (15, clear())])
+  site.device.scenes_after[20] = [wall(41_975)]
+  expect site.series(20) == (Outcome.refused(:leaf_in_beam), 25)
 }
 
 test "one round in twenty may be 50 mm from the others, and no more" {
@@ -275,11 +291,12 @@ fn is_on_either(distance: Int, target: Int, near: Int) -> Bool {
   is_near(distance, target, 25) or is_near(distance, near, 25)
 }
 
-test "a mean within 15 mm of a strong round is given, however wide the spread" {
+test "a mean within 15 mm of a strong round is given, if the spread is at most 50 mm" {
   expect hidden_at_last(30, round_count: 2) == booked(41_985, count: 2, spread: 30)
   expect hidden_at_last(32, round_count: 2) == :refused(:leaf_in_beam)
-  expect hidden_at_last(300, round_count: 20) == booked(41_985, count: 20, spread: 300)
-  expect hidden_at_last(320, round_count: 20) == :refused(:leaf_in_beam)
+  expect hidden_at_last(45, round_count: 3) == booked(41_985, count: 3, spread: 45)
+  expect hidden_at_last(48, round_count: 3) == :refused(:leaf_in_beam)
+  expect hidden_at_last(each(300, 320), round_count: 20) == :refused(:leaf_in_beam)
 }
 
 test "a mean has to be within 5 mm of a weak round" {
