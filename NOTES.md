@@ -10,7 +10,7 @@ These hold for all three ways to measure: the ordinary one, past a leaf, and a s
 2. For a lone surface within 120 m, one bad frequency never gives me a distance that's over 25 mm from the truth.
 3. When one leaf shares the beam with a wall within 120 m, and no frequency has slipped, I get a refusal or one real surface, and not a blend of the leaf and the wall. One real surface means within 25 mm of one. If the scene changes during a measurement, I'm promised no more than that tones are read again, as below.
 4. A saturated sample never contributes to a distance.
-5. The laser is off after every outcome.
+5. The laser is off after every answer or refusal. After a panic, it's only off if the panic ends just an isolated task, and the instrument's provider is outside that task. The driver can't turn it off after any other panic, or when a signal such as SIGINT or SIGTERM ends the program, so a device needs its own cutoff.
 6. A stale internal reference is measured again before it's used.
 7. No laser shot is spent once the answer is known. The shots that read a tone again count as needed.
 8. A reference from another start of the device than its echo's never contributes to a distance.

@@ -56,6 +56,8 @@ pub data Sample {
 // A saturated sample's lag is meaningless, and so is its strength.
 pub fn Sample.is_saturated(self) -> Bool { @strength >= full_scale }
 
+// A real device needs its own cutoff for the laser, since `laser_off` isn't called if a panic or a
+// signal ends the program, or if a panic ends the task that the provider is in.
 pub port Instrument {
   // The laser may be lit even after a fault.
   laser_on() -> ready | fault

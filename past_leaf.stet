@@ -95,7 +95,7 @@ pub fn Rangefinder.measure_past_leaf(edit self, range: Range = Range {}) -> Sigh
   claim keeps_new_references(@references)
   claim are_kept_or_new(@references, old @references)
 
-  // **The laser** is on for every shot, and off after every outcome.
+  // **The laser** is on for every shot, and off after every answer or refusal.
   claim before Instrument.shoot(_, _) {
     Instrument.laser_on returned :ready and Instrument.laser_off never called
   }

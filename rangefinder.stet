@@ -120,7 +120,7 @@ pub fn Rangefinder.measure(edit self, range: Range = Range {}) -> Millimeters fa
     }
   }
 
-  // **The laser** is on for every shot, and off after every outcome.
+  // **The laser** is on for every shot, and off after every answer or refusal.
   claim before Instrument.shoot(_, _) {
     Instrument.laser_on returned :ready and Instrument.laser_off never called
   }
@@ -183,7 +183,9 @@ fn Range.check(self, distance: Position) -> Millimeters fails Refusal {
   distance
 }
 
-// Turns the laser off when it's dropped, which also covers a panic in the instrument's provider.
+// Turns the laser off when it's dropped. After a panic, that only happens if the panic ends just an
+// isolated task, and the instrument's provider is outside that task. Nothing turns it off if a
+// panic or a signal ends the program.
 unique type Laser {} cleanup Instrument.laser_off()
 
 // The samples behind each tone that has been read, even if they led to a refusal.

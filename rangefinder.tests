@@ -161,11 +161,19 @@ Panicky is Instrument {
   fn shoot(self, _tone: Tone, _beam: instrument.Beam) -> Instrument.shoot { panic("a bug") }
 }
 
-test "the laser is off after a panic in the provider" with Instrument = Panicky {} {
+// This is the only kind of panic that's covered. If the provider ends with the task, or a panic or
+// a signal ends the program, the laser stays on.
+test "the laser is off after a panic only if the provider outlives the task, as this one does"
+    with Instrument = Panicky {} {
   sim.allow_panics(1)
+  way = each(0..3)
   expect tasks.isolated(() => {
     var driver = Rangefinder()
-    driver.measure()
+    match way {
+      0 => _ = driver.measure()
+      1 => _ = driver.measure_past_leaf()
+      else => _ = driver.measure_series(5)
+    }
   }) fails tasks.StopReport { .. }
 
   expect Instrument.laser_on called

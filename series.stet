@@ -83,7 +83,7 @@ pub fn Rangefinder.measure_series(
     }
   }
 
-  // **The laser** is off after every outcome.
+  // **The laser** is off after every answer or refusal.
   claim after Instrument.laser_on() returned _ { Instrument.laser_off called }
   claim terminates
 
