@@ -1,0 +1,30 @@
+// Checks that a distance is the nearest millimeter, using only what an importer can see.
+import random
+import ../helpers { Rig }
+import ../instrument { Instrument }
+import ../simulator { Surface }
+
+test "a wall between two millimeters gives the nearer one" {
+  (millimeters, expected) =
+    each((20_000.1, 20_000), (20_000.3, 20_000), (20_000.7, 20_001), (20_000.9, 20_001))
+
+  var rig = Rig([Surface { millimeters }])
+  expect rig.measure() == expected
+}
+
+test "so does a series" {
+  var rig = Rig([Surface { millimeters: 20_000.9 }])
+  series = with Instrument = edit rig.simulator { rig.driver.measure_series(20) }
+  expect series.mean == 20_001 and not rig.simulator.is_laser_on
+}
+
+test "distances run neither short nor long" {
+  var rng = random.new(1), total_error = 0.0
+  for seed in 0..2_000 {
+    millimeters = 5_000.0 + 40_000.0 * rng.float()
+    var rig = Rig([Surface { millimeters }], seed)
+    total_error += F64(rig.measure()) - millimeters
+  }
+
+  expect (total_error / 2_000.0).abs() <= 0.1
+}
