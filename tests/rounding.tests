@@ -1,5 +1,7 @@
 // Checks that a distance is the nearest millimeter, using only what an importer can see.
 import random
+import rangefinder { Rangefinder }
+import ../harsh { Harsh, Light, any_internal }
 import ../helpers { Rig }
 import ../instrument { Instrument }
 import ../simulator { Surface }
@@ -27,4 +29,21 @@ test "distances run neither short nor long" {
   }
 
   expect (total_error / 2_000.0).abs() <= 0.1
+}
+
+// Some of the walls are at zero or just past it, where the search cuts a candidate short.
+test "with no noise or drift, each way to measure is within 0.6 mm of a lone wall" (seed: u32) {
+  var rng = random.new(seed)
+  farthest = each(6.0, 100_000.0)
+  for _ in 0..20 {
+    wall = Light(farthest * rng.float(), 100.0 * 1e5.pow(rng.float().powi(3)))
+    var driver = Rangefinder()
+    var device = Harsh { scene: [wall], internal: any_internal(edit rng), rng, share: 0.0 }
+    with Instrument = edit device {
+      distance = driver.measure()
+      expect (F64(distance) - wall.millimeters).abs() <= 0.6
+      expect driver.measure_past_leaf() == :lone(distance)
+      expect driver.measure_series(2).mean == distance
+    }
+  }
 }
