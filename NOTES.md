@@ -21,8 +21,10 @@ These hold for all three ways to measure: the ordinary one, past a leaf, and a s
 13. A series never takes more rounds than I asked for.
 14. A scene that holds still, within the instrument's limits, is never judged to have changed.
 15. A series never gives a spread over 50 mm.
+16. With no noise or drift, a lone wall's distance is within 0.6 mm.
 
 ## Other rules
+- A distance is the nearest millimeter, with a half going up, to the middle of the distances that every accepted reading allows before any rounding. One that's measured just under zero is 0.
 - At most one frequency is outvoted. That takes five that agree, and none is left out if either of two could be the bad one.
 - An ordinary measurement only notices a leaf, and never sees through it.
 - An ordinary measurement refuses uneven brightness at once. It's never outvoted, since the odd tone may be the one glimpse of the wall.

@@ -260,7 +260,7 @@ fn Rangefinder.settle(edit self, edit taken: Taken) -> Position fails Refusal {
     if found is :settled(fix) { succeeds and result == fix.millimeters }
   }
 
-  claim if succeeds { are_equally_bright() }
+  claim if succeeds { are_equally_bright() and could_be_settled() }
   claim if fails reason { is_true_reason(reason) }
   claim keeps_new_references(@references) and are_kept_or_new(@references, old @references)
   claim are_real_readings(taken, old @references)

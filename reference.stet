@@ -76,10 +76,19 @@ pub fn window(tone: Tone, echo: Usable, reference: Usable) -> Window {
   lag = Int(echo.lag -% reference.lag)
   tolerance = max_drift + lag_noise(echo.strength) + lag_noise(reference.strength)
 
-  // Both ends are rounded outward, so no distance is lost to rounding.
-  first = ((lag - tolerance) * tone.period).floor_div(turn)
-  last = ((lag + tolerance) * tone.period).ceil_div(turn)
-  found = Window { period: tone.period, start: first.floor_mod(tone.period), width: last - first }
+  // Both ends are rounded outward, so no distance is lost to rounding. A step of lag times a period
+  // is in 65,536ths of a millimeter, which are a window's parts.
+  least = (lag - tolerance) * tone.period
+  most = (lag + tolerance) * tone.period
+  (first, last) = (least.floor_div(turn), most.ceil_div(turn))
+  found = Window {
+    period: tone.period,
+    start: first.floor_mod(tone.period),
+    width: last - first,
+    start_rounding: u16(least.floor_mod(turn)),
+    end_rounding: u16((-most).floor_mod(turn)),
+  }
+
   proof keeps_the_truth(tone, echo, reference, lag, tolerance, found)
   found
 }

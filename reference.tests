@@ -7,11 +7,20 @@ fn sample(lag: u16, strength: u16 = 2_000) -> Sample {
 test "a quarter of a turn is a quarter of the period, whatever the electronics add" {
   delay = each(u16(0), 1_000, 60_000)
   found = window(:mhz_10, sample(delay +% 16_384), sample(delay))
-  expect found == Window { period: 14_700, start: 3_614, width: 122 }
+
+  // It's 3,675 mm, give or take 269 steps, which are 60.338 mm. The ends are rounded by the rest.
+  expect found == Window {
+    period: 14_700,
+    start: 3_614,
+    width: 122,
+    start_rounding: 43_396,
+    end_rounding: 43_396,
+  }
 }
 
 test "a window around zero starts at the end of the period" {
-  expect window(:mhz_678, sample(7), sample(7)) == Window { period: 221, start: 220, width: 2 }
+  expect window(:mhz_678, sample(7), sample(7))
+    == Window { period: 221, start: 220, width: 2, start_rounding: 6_087, end_rounding: 6_087 }
 }
 
 test "a fainter echo has a wider window" {

@@ -14,9 +14,18 @@ pub const search_end = 120_000
 pub type Period = Int where 1 <= it <= max_period
 pub type Position = Int where 0 <= it < search_end
 
+// A window's ends are measured in this many parts of a millimeter.
+pub const parts = 65_536
+
 // Allows the millimeters from `start` to `start + width`, plus or minus any number of periods.
-pub data Window { period: Period, start: Int, width: Int }
-  where 0 <= start < period and 0 <= width < period - 1
+pub data Window {
+  period: Period,
+  start: Int,
+  width: Int,
+  // How many parts each end was moved outward, to make it a whole millimeter.
+  start_rounding: u16 = 0,
+  end_rounding: u16 = 0,
+} where 0 <= start < period and 0 <= width < period - 1
 
 // A slot for each frequency, from coarse to fine. It's empty unless that frequency is accepted.
 pub const slot_count = 8
@@ -66,6 +75,24 @@ pub fn has_candidate(windows: Windows) -> Bool {
   claim result == any distance in 0..search_end { all_allow(windows, distance) }
 
   next_allowed(windows, 0) is not none
+}
+
+// Returns the candidate's millimeter that's nearest to what was measured, with a half going up.
+// That's the middle of where the windows overlap, before their ends were rounded or the search cut
+// them short.
+pub fn nearest_millimeter(windows: Windows, candidate: Stretch) -> Position {
+  claim candidate.first <= result <= candidate.last
+
+  var opens = -max_period * parts, closes = (search_end + max_period) * parts
+  for slot in 0..slot_count {
+    window = windows[slot] else continue
+    start = candidate.first - window.phase_at(candidate.first)
+    opens = max(opens, start * parts + window.start_rounding)
+    closes = min(closes, (start + window.width) * parts - window.end_rounding)
+  }
+
+  // Noise can put a surface at either end of the search just outside it.
+  (opens + closes + parts).floor_div(2 * parts).clamp(candidate.first, candidate.last)
 }
 
 // Returns the nearest distance, from `from` on, that every window allows. A window that doesn't

@@ -33,6 +33,30 @@ test "a stretch stops at each end of the search" {
   expect candidates(windows_of([])) == :one(Stretch { first: 0, last: 119_999 })
 }
 
+fn nearest_in(list: [Window]) -> Int {
+  :one(candidate) = candidates(windows_of(list)) else panic("there should be one candidate")
+  nearest_millimeter(windows_of(list), candidate)
+}
+
+test "the nearest millimeter goes by the ends before they were rounded, and a half goes up" {
+  fine = Window { period: 1_570, start: 1_179, width: 3, start_rounding: 500, end_rounding: 500 }
+  expect nearest_in([coarse, fine]) == 42_001
+  expect nearest_in([coarse, Window { ..fine, start_rounding: 499 }]) == 42_000
+  expect nearest_in([coarse, Window { ..fine, end_rounding: 501 }]) == 42_000
+}
+
+test "each of those ends comes from the window that's the tightest there" {
+  fine = Window { period: 1_570, start: 1_179, width: 9, start_rounding: 500, end_rounding: 9_000 }
+  finer = Window { period: 1_999, start: 15, width: 8, start_rounding: 9, end_rounding: 400 }
+  expect nearest_in([coarse, fine, finer]) == 42_001
+  expect nearest_in([coarse, fine, Window { ..finer, end_rounding: 600 }]) == 42_000
+}
+
+test "the start of the search doesn't move the nearest millimeter, unless it's before zero" {
+  expect nearest_in([Window { period: 129_000, start: 128_997, width: 8 }]) == 1
+  expect nearest_in([Window { period: 129_000, start: 128_993, width: 8 }]) == 0
+}
+
 // The plain version marks every millimeter of every window, and then reads off the stretches.
 fn plain_candidates(list: [Window]) -> Candidates {
   var votes = List.filled(search_end, 0)

@@ -116,7 +116,7 @@ fn confirm(windows: Windows, candidate: Stretch) -> Verdict {
     fix.accepted == windows and is_sound(fix, windows) and is_near_truth(fix.millimeters, windows)
   }
 
-  millimeters = (candidate.first + candidate.last) / 2
+  millimeters = unwrap.nearest_millimeter(windows, candidate)
   if not is_within(candidate, max_error, millimeters) { return :doubtful(slot_count - 1) }
 
   for slot in 0..slot_count {

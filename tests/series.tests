@@ -300,9 +300,8 @@ test "a mean within 15 mm of a strong round is given, if the spread is at most 5
 }
 
 test "a mean has to be within 5 mm of a weak round" {
-  // Noise puts this wall at 41,999, so the spreads are 10 and 12.
-  expect hidden_at_last(11, round_count: 2, strength: 300.0) == booked(41_994, count: 2, spread: 10)
-  expect hidden_at_last(13, round_count: 2, strength: 300.0) == :refused(:leaf_in_beam)
+  expect hidden_at_last(10, round_count: 2, strength: 300.0) == booked(41_995, count: 2, spread: 10)
+  expect hidden_at_last(12, round_count: 2, strength: 300.0) == :refused(:leaf_in_beam)
 }
 
 test "a leaf that blows in and out at any shot never gives a blend" {
