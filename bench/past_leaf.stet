@@ -2,53 +2,45 @@
 // ten thousand of each kind, unless it's given another count, and then perhaps the kinds to try.
 import random
 import rangefinder { Rangefinder, Sighting }
-import ../instrument { Beam, Instrument, Tone }
-import ../simulator { Simulator }
+import ../instrument { Instrument }
 import ./scenes { Kind, set_scene }
+import ./wind { Weather, Wind }
 
-// A leaf that moves 6 mm in each shot of 20 ms goes at 0.3 m a second. It has twice as long to move
-// if every reference is stale.
-table Trial        | kind: Kind     | mm_per_shot: F64 | is_stale: Bool {
-  one_slip         | :one_slip      | 0.0              | false
-  two_slips        | :two_slips     | 0.0              | false
-  leaf             | :leaf          | 0.0              | false
-  close_leaf       | :close_leaf    | 0.0              | false
-  faint_leaf       | :faint_leaf    | 0.0              | false
-  moving_leaf      | :leaf          | 6.0              | false
-  moving_and_stale | :leaf          | 6.0              | true
-  two_leaves       | :two_leaves    | 0.0              | false
-  faint_leaves     | :faint_leaves  | 0.0              | false
-  dim_leaves       | :dim_leaves    | 0.0              | false
-  leaf_and_slip    | :leaf_and_slip | 0.0              | false
-  far_and_leaf     | :far_and_leaf  | 0.0              | false
-}
-
-// Moves each leaf along the beam between shots. The wall is the scene's first surface.
-type Wind { device: Simulator, mm_per_shot: F64 = 0.0 }
-
-Wind is Instrument {
-  fn laser_on(edit self) -> Instrument.laser_on {
-    with Instrument = edit @device { Instrument.laser_on() }
-  }
-
-  fn laser_off(edit self) {
-    with Instrument = edit @device { Instrument.laser_off() }
-  }
-
-  fn shoot(edit self, tone: Tone, beam: Beam) -> Instrument.shoot {
-    for edit leaf in @device.scene[1..] {
-      leaf.millimeters = max(leaf.millimeters + @mm_per_shot, 0.0)
-    }
-
-    with Instrument = edit @device { Instrument.shoot(tone, beam) }
-  }
+// A leaf has twice as long to move if every reference is stale.
+table Trial        | kind: Kind        | weather: Weather | is_stale: Bool {
+  one_slip         | :one_slip         | :calm            | false
+  two_slips        | :two_slips        | :calm            | false
+  dim_slips        | :dim_slips        | :calm            | false
+  leaf             | :leaf             | :calm            | false
+  close_leaf       | :close_leaf       | :calm            | false
+  faint_leaf       | :faint_leaf       | :calm            | false
+  two_leaves       | :two_leaves       | :calm            | false
+  faint_leaves     | :faint_leaves     | :calm            | false
+  dim_leaves       | :dim_leaves       | :calm            | false
+  leaf_and_slip    | :leaf_and_slip    | :calm            | false
+  far_and_leaf     | :far_and_leaf     | :calm            | false
+  dim_far_and_leaf | :dim_far_and_leaf | :calm            | false
+  slanted          | :slanted          | :calm            | false
+  moving_alone     | :faint            | :gusts           | true
+  flickering_alone | :faint            | :flicker         | true
+  moving_leaf      | :leaf             | :breeze          | false
+  moving_and_stale | :leaf             | :breeze          | true
+  moving_ivy       | :close_leaf       | :gusts           | true
+  flickering_leaf  | :leaf             | :flicker         | true
+  flickering_ivy   | :close_leaf       | :flicker         | true
+  passing_leaf     | :leaf             | :comes_and_goes  | true
+  passing_ivy      | :close_leaf       | :comes_and_goes  | true
+  hiding_leaf      | :leaf             | :hides_wall      | true
+  hiding_ivy       | :close_leaf       | :hides_wall      | true
 }
 
 type Rig { driver: Rangefinder, wind: Wind }
 
 // Measures once, and returns how that went and how long it took.
-fn Rig.measure(edit self) -> (Text, Duration) {
-  before = @wind.device.scene.map(each => each.millimeters)
+fn Rig.measure(edit self, kind: Kind) -> (Text, Duration) {
+  // A slanted wall's distance is that of the beam's middle.
+  real = if kind == :slanted { 1 } else { @wind.device.scene.size }
+  before = @wind.device.scene[..real].map(each => each.millimeters)
   start = Clock.monotonic()
   sighting = with Instrument = edit @wind { @driver.measure_past_leaf() } catch _ {
     return ("refused", Clock.monotonic() - start)
@@ -77,19 +69,21 @@ fn is_on(distance: Int, paths: [(F64, F64)]) -> Bool {
 
 fn run(trial: Trial, scene_count: Int) {
   var rng = random.new(1), outcomes = Map<Text, Int>(), total = 0s, longest = 0s
-  var rig = Rig { driver: Rangefinder(), wind: Wind { device: Simulator([]) } }
+  var rig = Rig { driver: Rangefinder(), wind: Wind() }
   for _ in 0..scene_count {
     set_scene(edit rig.wind.device, trial.kind, edit rng)
-    rig.wind.mm_per_shot = if rng.chance(0.5) { trial.mm_per_shot } else { -trial.mm_per_shot }
+    rig.wind.start(trial.weather)
     if trial.is_stale { rig.wind.device.wait(1m) }
 
     var again = copy rig
-    (outcome, time) = rig.measure()
+    (outcome, time) = rig.measure(trial.kind)
     outcomes.increment(outcome)
     total += time
 
     // A record is timed twice, in case the machine was busy with something else.
-    if time > longest { longest = max(longest, min(time, again.measure().1)) }
+    if time > longest {
+      longest = max(longest, min(time, again.measure(trial.kind).1))
+    }
   }
 
   shots = (F64(rig.wind.device.shots) / F64(scene_count)).to_fixed(2)
