@@ -28,6 +28,8 @@ table Trial        | kind: Kind        | weather: Weather | is_stale: Bool {
   moving_ivy       | :close_leaf       | :gusts           | true
   flickering_leaf  | :leaf             | :flicker         | true
   flickering_ivy   | :close_leaf       | :flicker         | true
+  fluttering_leaf  | :leaf             | :flutter         | true
+  fluttering_ivy   | :close_leaf       | :flutter         | true
   passing_leaf     | :leaf             | :comes_and_goes  | true
   passing_ivy      | :close_leaf       | :comes_and_goes  | true
   hiding_leaf      | :leaf             | :hides_wall      | true

@@ -12,6 +12,9 @@ pub type Weather =
   | gusts
   // It loses up to half of its brightness, by a different amount at each shot.
   | flicker
+  // It has half of the beam, and once or twice takes up to half of the wall's half, or gives it
+  // back.
+  | flutter
   // It enters the beam or leaves it, once or twice.
   | comes_and_goes
   // It does that too, but hides the wall, and is within 10% as bright.
@@ -23,7 +26,7 @@ pub type Wind {
   rng: random.Rng,
   weather: Weather = :calm,
   mm_per_shot: F64 = 0.0,
-  most_dimming: F64 = 0.0,
+  most_change: F64 = 0.0,
   // The leaf is in the beam between these two counts of shots, or else outside them.
   visit: (Int, Int) = (0, 0),
   is_visitor: Bool = false,
@@ -36,7 +39,7 @@ pub fn Wind.start(edit self, weather: Weather) {
   @weather = weather
   speed = if weather == :gusts { 20.0 * @rng.float() } else { 6.0 }
   @mm_per_shot = if @rng.chance(0.5) { speed } else { -speed }
-  @most_dimming = 0.5 * @rng.float()
+  @most_change = 0.5 * @rng.float()
   from = @device.shots + @rng.between(1, 16)
   @visit = (from, from + @rng.between(1, 16))
   @is_visitor = @rng.chance(0.5)
@@ -56,12 +59,13 @@ fn Wind.blow(edit self) {
     match @weather {
       :calm => {}
       :breeze | :gusts => leaf.millimeters = max(leaf.millimeters + @mm_per_shot, 0.0)
-      :flicker => leaf.share = 1.0 - @most_dimming * @rng.float()
+      :flicker => leaf.share = 1.0 - @most_change * @rng.float()
+      :flutter => leaf.share = if is_there { 0.5 + @most_change / 2.0 } else { 0.5 }
       :comes_and_goes | :hides_wall => leaf.share = if is_there { 1.0 } else { 0.0 }
     }
   }
 
-  if @weather == :hides_wall { @device.scene[0].share = 1.0 - @device.scene[1].share }
+  if @weather is :flutter | :hides_wall { @device.scene[0].share = 1.0 - @device.scene[1].share }
 }
 
 pub Wind is Instrument {
