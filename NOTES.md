@@ -46,6 +46,7 @@ These hold for all three ways to measure: the ordinary one, past a leaf, and a s
 - It begins as an ordinary measurement, and ends as one, in the same shots, unless that would be refused for uneven brightness, `disagreement` or `ambiguous`. Then it reads the tones that are left, and only judges once it has all eight.
 - Before it looks for a pair, it reads 1.2 MHz and then 246 MHz again, stopping if one has changed. If so, two placed surfaces are refused as `leaf_in_beam`, whatever the range. A shared answer or another refusal stays. The search only uses the first readings.
 - From that point an echo under 100 still counts, including the one that showed the leaf. An echo that's weak one step after it saturated is refused at once, as is anything else that stops a reading, each with its own reason.
+- A wall that's slanted in the beam isn't a lone surface, so it may be taken for a pair.
 - A pair is two still surfaces within 120 m, each of any brightness. It fits if it could have given all eight tones' lags and strengths, within the noise, drift and gain that README.md allows. No tone is outvoted.
 - A surface is placed at a distance only if some pair fits, and every pair that fits has that surface within 25 mm of it. One that seems under a tenth as bright as the other is never placed.
 - If both are placed, the answer is the farther, behind a leaf at the nearer. If only the brighter is, it's shared. Otherwise it's the refusal that the ordinary measurement would have given.

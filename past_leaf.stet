@@ -150,8 +150,8 @@ fn Rangefinder.has_pair_changed(edit self, readings: Readings) -> Bool fails Ref
     or @has_changed(:mhz_246, readings[Int(Tone.mhz_246)])
 }
 
-// `leaf_in_beam` can also mean that an echo was weak one step after it saturated, which no pair
-// that holds still could cause.
+// `leaf_in_beam` can also mean that an echo was weak one step after it saturated, or that a tone
+// had changed. No pair that holds still could cause either.
 fn could_be_pair(refusal: Refusal, taken: Taken) -> Bool {
   refusal is :disagreement | :ambiguous or refusal is :leaf_in_beam and taken.is_uneven
 }
