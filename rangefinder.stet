@@ -219,6 +219,7 @@ fn Rangefinder.find_distance(edit self, edit taken: Taken) -> Position fails Ref
     is_accurate(result) and has_read_enough() and has_accepted_enough() and is_confirmed()
   }
 
+  claim if succeeds { taken.has_weak_sample() == not are_all_strong() }
   claim if fails reason { is_true_reason(reason) }
   claim keeps_new_references(@references) and are_kept_or_new(@references, old @references)
   claim are_real_readings(taken, old @references)
@@ -246,6 +247,7 @@ fn Rangefinder.settle(edit self, edit taken: Taken) -> Position fails Refusal {
     not taken.is_uneven
       and taken.readings[Int(Tone.mhz_1)] is not none
       and taken.has_extra_tone() == has_read_extra_tone()
+      and taken.has_weak_sample() != are_all_strong()
   }
 
   claim if succeeds {
