@@ -127,6 +127,7 @@ fn Rangefinder.survey(edit self) -> Survey fails Refusal {
   distance = @find_distance(edit taken) catch refusal {
     if not could_be_pair(refusal, taken) { fail refusal }
     for slot, tone in Tone.all {
+      // This is why `all_eight` finds a reading in every slot.
       invariant every done in 0..slot { taken.readings[done] is not none }
       invariant are_real_readings(taken, old @references) and covers_every_shot(taken)
       invariant keeps_new_references(@references) and are_kept_or_new(@references, old @references)
