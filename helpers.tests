@@ -1,44 +1,87 @@
-import ./instrument { Instrument }
-import ./rangefinder { Range, Rangefinder, Sighting }
+// The rig that the tests measure with, and the scenes that several of them share.
+import ./instrument { Beam, Instrument, Tone }
+import ./rangefinder { Range, Rangefinder, Refusal, RoundCount, Series, Sighting }
 import ./simulator { Simulator, Surface }
 
-// A driver and its simulated instrument.
-pub data Rig { driver: Rangefinder, simulator: Simulator, last_shots: Int = 0 }
+// A driver, its simulated instrument, and what happens to that between one shot and the next. Each
+// way to measure checks that the laser is off afterward, whatever the outcome.
+pub data Rig {
+  driver: Rangefinder,
+  simulator: Simulator,
+  // The scene is replaced once the simulator has taken this many shots.
+  scenes_after: Map<Int, List<Surface>> = Map(),
+  // It restarts once it has taken this many, and its delay is then 60 mm longer.
+  restarts_after: Int? = none,
+  // How many shots the last measurement took.
+  last_shots: Int = 0,
+}
 
 pub fn Rig.new(take scene: List<Surface>, seed: Int = 0) -> Rig {
   Rig { driver: Rangefinder(), simulator: Simulator(scene, seed) }
 }
 
-// Measures once, and checks that the laser is off afterward, whatever the outcome.
 pub fn Rig.measure(edit self, range: Range = Range {}) -> Int {
-  shots_before = @simulator.shots
-  distance = with Instrument = edit @simulator { @driver.measure(range) } catch refusal {
-    @finish(shots_before)
-    fail refusal
-  }
-
-  @finish(shots_before)
-  distance
+  @run((edit driver, edit rig) => with Instrument = edit rig { driver.measure(range) })
 }
 
 pub fn Rig.measure_past_leaf(edit self, range: Range = Range {}) -> Sighting {
-  shots_before = @simulator.shots
-  sighting = with Instrument = edit @simulator { @driver.measure_past_leaf(range) } catch refusal {
-    @finish(shots_before)
-    fail refusal
-  }
-
-  @finish(shots_before)
-  sighting
+  @run((edit driver, edit rig) => with Instrument = edit rig { driver.measure_past_leaf(range) })
 }
 
-fn Rig.finish(edit self, shots_before: Int) {
-  if @simulator.is_laser_on { panic("the laser was left on") }
+pub fn Rig.measure_series(edit self, round_count: RoundCount, range: Range = Range {}) -> Series {
+  @run((edit driver, edit rig) => with Instrument = edit rig {
+    driver.measure_series(round_count, range)
+  })
+}
+
+fn Rig.run<T: Owned>(edit self, way: fn(edit Rangefinder, edit Rig) -> T fails Refusal) -> T {
+  // The driver is taken out, since the whole rig is lent as its instrument.
+  var driver = @driver
+  shots_before = @simulator.shots
+  outcome = outcome_of(() => way(edit driver, edit self))
+  @driver = driver
   @last_shots = @simulator.shots - shots_before
+  if @simulator.is_laser_on { panic("the laser was left on") }
+
+  match take outcome {
+    :gave(answer) => answer
+    :refused(refusal) => fail refusal
+  }
+}
+
+Rig is Instrument {
+  fn laser_on(edit self) -> Instrument.laser_on {
+    with Instrument = edit @simulator { Instrument.laser_on() }
+  }
+
+  fn laser_off(edit self) {
+    with Instrument = edit @simulator { Instrument.laser_off() }
+  }
+
+  fn shoot(edit self, tone: Tone, beam: Beam) -> Instrument.shoot {
+    if @scenes_after.get(@simulator.shots) is some(scene) { @simulator.scene = scene }
+    if @restarts_after == @simulator.shots { @simulator.restart(60.0) }
+    with Instrument = edit @simulator { Instrument.shoot(tone, beam) }
+  }
+}
+
+// An answer or a refusal as one value, for a test that compares two measurements.
+pub type Outcome<T> = gave(T) | refused(Refusal)
+
+pub fn outcome_of<T: Owned>(measure: fn() -> T fails Refusal) -> Outcome<T> {
+  Outcome<T>.gave(measure()) catch refusal { :refused(refusal) }
 }
 
 pub fn wall(millimeters: Int, reflectance: F64 = 0.3) -> Surface {
   Surface { millimeters: F64(millimeters), reflectance }
+}
+
+// A wall behind a leaf that takes this share of the beam, and leaves the wall the rest.
+pub fn shaded(target: Int = 42_000, leaf_at: Int = 6_480, share: F64 = 0.02) -> List<Surface> {
+  [
+    Surface { millimeters: F64(target), share: 1.0 - share },
+    Surface { millimeters: F64(leaf_at), reflectance: 0.2, share },
+  ]
 }
 
 // A surface whose echo is `ratio` times as bright as the other's.

@@ -1,17 +1,8 @@
 // Measures past a leaf on the simulator, using only what an importer can see.
 import random
 import rangefinder { Range, Sighting }
-import ../helpers { Rig, glowing, is_near, wall }
+import ../helpers { Rig, glowing, is_near, outcome_of, shaded, wall }
 import ../instrument { Tone }
-import ../simulator { Surface }
-
-// The wall takes the part of the beam that the leaf leaves.
-fn shaded(share: F64, leaf: F64 = 6_480.0, target: F64 = 42_137.0) -> List<Surface> {
-  [
-    Surface { millimeters: target, share: 1.0 - share },
-    Surface { millimeters: leaf, reflectance: 0.2, share },
-  ]
-}
 
 fn is_behind(sighting: Sighting, target: Int, leaf: Int) -> Bool {
   sighting is :behind_leaf(far, near) and is_near(far, target, 3) and is_near(near, leaf, 3)
@@ -26,7 +17,7 @@ fn is_lone(sighting: Sighting, expected: Int) -> Bool {
 }
 
 test "a wall behind a leaf takes eighteen shots at first, and ten while the references last" {
-  var rig = Rig(shaded(0.02), seed: each(0..20))
+  var rig = Rig(shaded(42_137), seed: each(0..20))
   expect is_behind(rig.measure_past_leaf(), 42_137, 6_480) and rig.last_shots == 18
   expect is_behind(rig.measure_past_leaf(), 42_137, 6_480) and rig.last_shots == 10
   expect rig.measure() fails :leaf_in_beam
@@ -34,12 +25,12 @@ test "a wall behind a leaf takes eighteen shots at first, and ten while the refe
 }
 
 test "1.2 MHz and 246 MHz are read again for a shared distance too" {
-  var rig = Rig(shaded(0.02, target: 42_000.0))
+  var rig = Rig(shaded(42_000))
   expect rig.measure_past_leaf() == :behind_leaf(target: 42_000, leaf: 6_480)
     and rig.last_shots == 18
   expect rig.measure_past_leaf() == :behind_leaf(target: 42_000, leaf: 6_480)
     and rig.last_shots == 10
-  rig = Rig(shaded(0.002, target: 42_000.0))
+  rig = Rig(shaded(42_000, share: 0.002))
   expect rig.measure_past_leaf() == :shared(42_000) and rig.last_shots == 18
 }
 
@@ -56,13 +47,13 @@ test "a still pair isn't taken to have changed if noise saturates a tone that's 
 }
 
 test "the target is the farther surface, even if the leaf is brighter or nearer than the range" {
-  var rig = Rig(shaded(0.1), seed: each(0..20))
+  var rig = Rig(shaded(42_137, share: 0.1), seed: each(0..20))
   range = Range { nearest: each(0, 20_000) }
   expect is_behind(rig.measure_past_leaf(range), 42_137, 6_480)
 }
 
 test "a target outside the range is refused, and the leaf isn't given in its place" {
-  var rig = Rig(shaded(0.1))
+  var rig = Rig(shaded(42_137, share: 0.1))
   (range, reason) = each(
     (Range { farthest: 40_000 }, rangefinder.Refusal.too_far),
     (Range { nearest: 50_000 }, rangefinder.Refusal.too_near),
@@ -73,14 +64,14 @@ test "a target outside the range is refused, and the leaf isn't given in its pla
 
 test "a surface that's far brighter than the other is shared, even if it's the leaf" {
   (share, brighter) = each((0.002, 42_137), (0.35, 6_480))
-  var rig = Rig(shaded(share), seed: each(0..20))
+  var rig = Rig(shaded(42_137, share: share), seed: each(0..20))
   expect is_shared(rig.measure_past_leaf(), brighter)
 }
 
 test "a shared distance outside the range is refused" {
-  var rig = Rig(shaded(0.35))
+  var rig = Rig(shaded(42_137, share: 0.35))
   expect rig.measure_past_leaf(Range { nearest: 20_000 }) fails :too_near
-  rig = Rig(shaded(0.002))
+  rig = Rig(shaded(42_137, share: 0.002))
   expect rig.measure_past_leaf(Range { farthest: 40_000 }) fails :too_far
 }
 
@@ -133,7 +124,7 @@ test "most walls are found past a leaf, and no distance is wrong" {
   for seed in 0..2_000 {
     target = rng.between(10_000, 60_000)
     leaf = rng.between(1_000, target - 500)
-    var rig = Rig(shaded(least + (most - least) * rng.float(), F64(leaf), F64(target)), seed)
+    var rig = Rig(shaded(target, leaf, share: least + (most - least) * rng.float()), seed)
     sighting = rig.measure_past_leaf() catch _ { continue }
     match sighting {
       :behind_leaf(far, near) => {
@@ -153,7 +144,7 @@ test "most walls are found past a leaf, and no distance is wrong" {
 test "references are shared with ordinary measurements, and measured again once they're stale" {
   var rig = Rig([wall(42_000)])
   _ = rig.measure()
-  rig.simulator.scene = shaded(0.02)
+  rig.simulator.scene = shaded(42_137)
   expect is_behind(rig.measure_past_leaf(), 42_137, 6_480) and rig.last_shots == 13
   match each(0..3) {
     0 => rig.simulator.wait(31s)
@@ -210,10 +201,10 @@ test "it ends as an ordinary measurement, in the same shots, unless that could b
     range = Range { nearest: rng.below(20_000) }
 
     var ordinary = copy rig
-    expected = "lone({ordinary.measure(range)})" catch refusal { refusal.name }
-    outcome = "{rig.measure_past_leaf(range)}" catch refusal { refusal.name }
-    expect if expected is "leaf_in_beam" | "disagreement" | "ambiguous" {
-      not outcome.starts_with("lone") and rig.last_shots >= max(ordinary.last_shots, 8)
+    expected = outcome_of(() => Sighting.lone(ordinary.measure(range)))
+    outcome = outcome_of(() => rig.measure_past_leaf(range))
+    expect if expected is :refused(:leaf_in_beam | :disagreement | :ambiguous) {
+      outcome is not :gave(:lone(_)) and rig.last_shots >= max(ordinary.last_shots, 8)
     } else {
       outcome == expected
         and rig.last_shots == ordinary.last_shots

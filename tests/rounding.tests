@@ -16,8 +16,7 @@ test "a wall between two millimeters gives the nearer one" {
 
 test "so does a series" {
   var rig = Rig([Surface { millimeters: 20_000.9 }])
-  series = with Instrument = edit rig.simulator { rig.driver.measure_series(20) }
-  expect series.mean == 20_001 and not rig.simulator.is_laser_on
+  expect rig.measure_series(20).mean == 20_001
 }
 
 test "distances run neither short nor long" {
