@@ -1,5 +1,5 @@
 // The rig that the tests measure with, and the scenes that several of them share.
-import ./instrument { Beam, Instrument, Tone }
+import ./instrument { Beam, Instrument, Sample, Tone }
 import ./rangefinder { Range, Rangefinder, Refusal, RoundCount, Series, Sighting }
 import ./simulator { Simulator, Surface }
 
@@ -12,9 +12,17 @@ pub data Rig {
   scenes_after: Map<Int, List<Surface>> = Map(),
   // It restarts once it has taken this many, and its delay is then 60 mm longer.
   restarts_after: Int? = none,
-  // How many shots the last measurement took.
+  // Before each shot, the scene's first surface moves this far, and its share is multiplied.
+  mm_per_shot: F64 = 0.0,
+  fading: F64 = 1.0,
+  // Returns what the driver is given in place of a sample.
+  tamper: fn(Tone, Beam, Sample) -> Sample = leave_alone,
+  // How many shots the last measurement took, and what each was aimed at.
   last_shots: Int = 0,
+  last_aims: List<(Tone, Beam)> = [],
 }
+
+fn leave_alone(_tone: Tone, _beam: Beam, sample: Sample) -> Sample { sample }
 
 pub fn Rig.new(take scene: List<Surface>, seed: Int = 0) -> Rig {
   Rig { driver: Rangefinder(), simulator: Simulator(scene, seed) }
@@ -38,6 +46,7 @@ fn Rig.run<T: Owned>(edit self, way: fn(edit Rangefinder, edit Rig) -> T fails R
   // The driver is taken out, since the whole rig is lent as its instrument.
   var driver = @driver
   shots_before = @simulator.shots
+  @last_aims.clear()
   outcome = outcome_of(() => way(edit driver, edit self))
   @driver = driver
   @last_shots = @simulator.shots - shots_before
@@ -61,7 +70,14 @@ Rig is Instrument {
   fn shoot(edit self, tone: Tone, beam: Beam) -> Instrument.shoot {
     if @scenes_after.get(@simulator.shots) is some(scene) { @simulator.scene = scene }
     if @restarts_after == @simulator.shots { @simulator.restart(60.0) }
-    with Instrument = edit @simulator { Instrument.shoot(tone, beam) }
+    if edit @simulator.scene.first() is some(surface) {
+      surface.millimeters += @mm_per_shot
+      surface.share *= @fading
+    }
+
+    @last_aims.push((tone, beam))
+    answer = with Instrument = edit @simulator { Instrument.shoot(tone, beam) }
+    if answer is :sample(sample) { :sample(@tamper(tone, beam, sample)) } else { answer }
   }
 }
 
