@@ -11,6 +11,10 @@ pub data Light { millimeters: F64, strength: F64 }
 
 pub fn Light.new(millimeters: F64, strength: F64) -> Light { Light { millimeters, strength } }
 
+pub fn is_at(distance: Int, light: Light) -> Bool {
+  (F64(distance) - light.millimeters).abs() <= 25.0
+}
+
 pub data Harsh {
   scene: List<Light>,
   rng: random.Rng,

@@ -1,5 +1,5 @@
 import random
-import ./harsh { Harsh, Light, any_internal, any_pair }
+import ./harsh { Harsh, Light, any_internal, any_pair, is_at }
 
 fn place_with(take device: Harsh) -> Placed { place(device.read_all()) }
 
@@ -42,10 +42,6 @@ test "doubt about the fainter surface leaves time to place the brighter" {
   var rng = random.new(4_290_580_008)
   device = Harsh { scene: any_pair(edit rng), internal: any_internal(edit rng), share: 0.3, rng }
   expect place_with(device) == :brighter(117_684)
-}
-
-fn is_at(position: Position, light: Light) -> Bool {
-  (F64(position) - light.millimeters).abs() <= 25.0
 }
 
 test "what's placed is where it really is, up to the limits of noise, drift and gain" (seed: u32) {

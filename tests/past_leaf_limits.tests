@@ -2,10 +2,8 @@
 // allows.
 import random
 import rangefinder { Rangefinder, Sighting }
-import ../harsh { Harsh, Light, any_internal, any_pair }
+import ../harsh { Harsh, Light, any_internal, any_pair, is_at }
 import ../instrument { Beam, Instrument, Sample, Tone }
-
-fn is_at(distance: Int, light: Light) -> Bool { (F64(distance) - light.millimeters).abs() <= 25.0 }
 
 fn is_right(sighting: Sighting, leaf: Light, wall: Light) -> Bool {
   match sighting {
