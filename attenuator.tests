@@ -1,9 +1,10 @@
-import ./simulator { Simulator, Surface }
+import ./helpers { glowing }
+import ./simulator { Simulator }
 
 // Returns the echo from a surface whose unattenuated strength is about `light`, and the shots
 // taken.
 fn catch_light(edit attenuator: Attenuator, light: F64) -> (Echo, Int) {
-  var simulator = Simulator([Surface { millimeters: 10_000.0, reflectance: light / 59_920.0 }])
+  var simulator = Simulator([glowing(10_000, light)])
   echo = with Instrument = edit simulator {
     _ = Instrument.laser_on()
     attenuator.catch_echo(:mhz_1)
@@ -59,7 +60,7 @@ test "a flickering echo is put down to a leaf" with Instrument = Flicker {} {
 // attenuation of the echo that was caught, and the shots taken.
 fn catch_light_again(strength: u16, attenuation: Attenuation, light: F64) -> (Attenuation?, Int) {
   first = Echo { sample: Sample { lag: 0, strength, time: 0, millidegrees: 0 }, attenuation }
-  var simulator = Simulator([Surface { millimeters: 10_000.0, reflectance: light / 59_920.0 }])
+  var simulator = Simulator([glowing(10_000, light)])
   echo = with Instrument = edit simulator {
     _ = Instrument.laser_on()
     catch_again(:mhz_1, first)

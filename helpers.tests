@@ -1,7 +1,7 @@
 // The rig that the tests measure with, and the scenes that several of them share.
 import ./instrument { Beam, Instrument, Sample, Tone }
 import ./rangefinder { Range, Rangefinder, Refusal, RoundCount, Series, Sighting }
-import ./simulator { Simulator, Surface }
+import ./simulator { Simulator, Surface, reflectance_for }
 
 // A driver, its simulated instrument, and what happens to that between one shot and the next. Each
 // way to measure checks that the laser is off afterward, whatever the outcome.
@@ -102,15 +102,12 @@ pub fn shaded(target: Int = 42_000, leaf_at: Int = 6_480, share: F64 = 0.02) -> 
 
 // A surface whose echo is `ratio` times as bright as the other's.
 pub fn leaf(millimeters: Int, other: Surface, ratio: F64) -> Surface {
-  distance = F64(millimeters)
-  falloff = (distance * distance + 90_000.0) / (other.millimeters * other.millimeters + 90_000.0)
-  Surface { millimeters: distance, reflectance: other.reflectance * ratio * falloff }
+  glowing(millimeters, ratio * other.strength())
 }
 
 // A surface whose unattenuated echo has about this strength.
 pub fn glowing(millimeters: Int, strength: F64) -> Surface {
-  distance = F64(millimeters)
-  Surface { millimeters: distance, reflectance: strength * (distance * distance + 9e4) / 6e12 }
+  wall(millimeters, reflectance_for(strength, F64(millimeters)))
 }
 
 pub fn is_near(value: Int, expected: Int, margin: Int) -> Bool {

@@ -44,6 +44,7 @@ pub type Simulator {
 
 const shot_time = 20ms
 const noise_deviation = 2.0
+const beam_strength = 6e12
 
 // The same seed and the same calls give the same samples.
 pub fn Simulator.new(take scene: List<Surface>, seed: Int = 0) -> Simulator {
@@ -134,7 +135,15 @@ fn Simulator.delay_mm(self, tone: Tone) -> F64 {
   730.0 + 97.0 * F64(Int(tone)) + 0.0004 * F64(@millidegrees) + wander + @added_delay
 }
 
-// Light falls off with the square of the distance, except within the first 300 mm or so.
-fn Surface.strength(self) -> F64 {
-  6e12 * @reflectance * @share / (@millimeters * @millimeters + 90_000.0)
+// The strength of its unattenuated echo, before the detector's sensitivity to the tone.
+internal fn Surface.strength(self) -> F64 {
+  beam_strength * @reflectance * @share / falloff(@millimeters)
 }
+
+// Returns the reflectance that gives that strength, to a surface that has the whole beam.
+internal fn reflectance_for(strength: F64, millimeters: F64) -> F64 {
+  strength * falloff(millimeters) / beam_strength
+}
+
+// Light falls off with the square of the distance, except within the first 300 mm or so.
+fn falloff(millimeters: F64) -> F64 { millimeters * millimeters + 300.0 * 300.0 }

@@ -1,7 +1,7 @@
 // The random scenes that the benchmarks measure.
 import random
 import ../instrument
-import ../simulator
+import ../simulator { Simulator, Surface, reflectance_for }
 
 // The wall is from `nearest` to `farthest` mm away, and up to `spread` times the faintest usable.
 pub table Kind | leaves: Int | slips: Int | nearest: Int | farthest: Int | spread: F64
@@ -27,16 +27,13 @@ pub table Kind | leaves: Int | slips: Int | nearest: Int | farthest: Int | sprea
 }
 
 // A surface whose unattenuated echo has about this strength.
-pub fn surface(millimeters: Int, strength: F64) -> simulator.Surface {
+pub fn surface(millimeters: Int, strength: F64) -> Surface {
   distance = F64(millimeters)
-  simulator.Surface {
-    millimeters: distance,
-    reflectance: strength * (distance * distance + 9e4) / 6e12,
-  }
+  Surface { millimeters: distance, reflectance: reflectance_for(strength, distance) }
 }
 
 // A leaf's echo is from a hundredth of the wall's to a hundred times it.
-pub fn set_scene(edit device: simulator.Simulator, kind: Kind, edit rng: random.Rng) {
+pub fn set_scene(edit device: Simulator, kind: Kind, edit rng: random.Rng) {
   wall = rng.between(kind.nearest, kind.farthest)
   strength = 140.0 * kind.spread.pow(rng.float())
   device.scene = [surface(wall, strength)]

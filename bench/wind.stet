@@ -1,7 +1,7 @@
 // An instrument whose scene changes from one shot to the next.
 import random
 import ../instrument { Beam, Instrument, Tone }
-import ../simulator { Simulator }
+import ../simulator { Simulator, reflectance_for }
 
 // What happens to each leaf, or to a surface that's alone in the beam. A shot takes 20 ms.
 pub type Weather =
@@ -44,13 +44,11 @@ pub fn Wind.start(edit self, weather: Weather) {
   @visit = (from, from + @rng.between(1, 16))
   @is_visitor = @rng.chance(0.5)
   if weather == :hides_wall {
-    (wall, leaf) = (@device.scene[0], @device.scene[1])
-    ratio = (0.9 + 0.2 * @rng.float()) * falloff(wall.millimeters) / falloff(leaf.millimeters)
-    @device.scene[1].reflectance = wall.reflectance * ratio
+    strength = (0.9 + 0.2 * @rng.float()) * @device.scene[0].strength()
+    edit leaf = @device.scene[1]
+    leaf.reflectance = reflectance_for(strength, leaf.millimeters)
   }
 }
-
-fn falloff(millimeters: F64) -> F64 { 1.0 / (millimeters * millimeters + 9e4) }
 
 fn Wind.blow(edit self) {
   is_there = (@visit.0 <= @device.shots < @visit.1) == @is_visitor
