@@ -2,8 +2,9 @@
 // includes the simulator's. It takes a million of each, unless it's given another count.
 import random
 import rangefinder { Rangefinder }
-import ../instrument { Instrument, Tone }
+import ../instrument { Instrument }
 import ../simulator { Simulator, Surface }
+import ./report
 import ./scenes
 
 // Says how far the distance is from the nearest real surface.
@@ -14,9 +15,7 @@ fn grade(distance: Int, scene: [Surface]) -> Str {
 }
 
 fn main() {
-  scene_count = if Env.args() is [count] { count.to_int() else 0 } else { 1_000_000 }
-  if scene_count < 1 { panic("the count of scenes has to be a positive number") }
-
+  scene_count = report.scene_count(usual: 1_000_000)
   for kind in scenes.Kind.all {
     var rng = random.new(1), driver = Rangefinder(), device = Simulator([])
     var outcomes = Map<Text, Int>()
@@ -34,8 +33,6 @@ fn main() {
     nanoseconds = (Clock.monotonic() - start).micros() * 1_000 / scene_count
     shots = F64(device.shots) / F64(scene_count)
     Console.print("{kind.name}: {shots.to_fixed(2)} shots and {nanoseconds} ns a measurement")
-    for entry in outcomes.entry_list().sorted_by(entry => -entry.value) {
-      Console.print("  {entry.value.with_commas().pad_start(9)}  {entry.key}")
-    }
+    report.print_outcomes(outcomes)
   }
 }

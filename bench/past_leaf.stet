@@ -3,6 +3,7 @@
 import random
 import rangefinder { Rangefinder, Sighting }
 import ../instrument { Instrument }
+import ./report
 import ./scenes { Kind, set_scene }
 import ./wind { Weather, Wind }
 
@@ -40,9 +41,8 @@ type Rig { driver: Rangefinder, wind: Wind }
 
 // Measures once, and returns how that went and how long it took.
 fn Rig.measure(edit self, kind: Kind) -> (Text, Duration) {
-  // A slanted wall's distance is that of the beam's middle.
-  real = if kind == :slanted { 1 } else { @wind.device.scene.size }
-  before = @wind.device.scene[..real].map(each => each.millimeters)
+  // Only the wall's middle and the leaves count as real surfaces.
+  before = @wind.device.scene[..1 + kind.leaves.count].map(each => each.millimeters)
   start = Clock.monotonic()
   sighting = with Instrument = edit @wind { @driver.measure_past_leaf() } catch _ {
     return ("refused", Clock.monotonic() - start)
@@ -93,16 +93,12 @@ fn run(trial: Trial, scene_count: Int) {
   Console.print(
     "{trial.name}: {shots} shots and {mean} µs a measurement, at most {longest.ms()} ms"
   )
-  for entry in outcomes.entry_list().sorted_by(entry => -entry.value) {
-    Console.print("  {entry.value.with_commas().pad_start(9)}  {entry.key}")
-  }
+  report.print_outcomes(outcomes)
 }
 
 fn main() {
   arguments = Env.args()
-  scene_count = if arguments.first() is some(count) { count.to_int() else 0 } else { 10_000 }
-  if scene_count < 1 { panic("the count of scenes has to be a positive number") }
-
+  scene_count = report.scene_count(usual: 10_000)
   for trial in Trial.all {
     if arguments.size <= 1 or arguments.any(name => name == trial.name) { run(trial, scene_count) }
   }
