@@ -3,25 +3,33 @@ import rangefinder { Range, Rangefinder, RoundCount, Series, Sighting }
 import ../instrument { Instrument }
 import ../simulator { Simulator, Surface }
 
-fn sight(label: Str, edit driver: Rangefinder, edit device: Simulator, range: Range = Range {}) {
+type Way = ordinary(Range) | past_leaf | series(RoundCount)
+
+// Measures once, and prints a line of the field book.
+fn sight(
+  label: Str,
+  edit driver: Rangefinder,
+  edit device: Simulator,
+  way: Way = :ordinary(Range {}),
+) {
   shots_before = device.shots
   outcome = with Instrument = edit device {
-    ("{driver.measure(range)} mm") catch refusal { "refused: {refusal}" }
+    measure(edit driver, way) catch refusal { "refused: {refusal}" }
   }
 
-  report(label, device.shots - shots_before, outcome)
+  shots = (device.shots - shots_before).with_noun("shot", "shots")
+  Console.print("{label.pad_end(30)} {shots.pad_start(8)}  {outcome}")
 }
 
-fn sight_past_leaf(label: Str, edit driver: Rangefinder, edit device: Simulator) {
-  shots_before = device.shots
-  outcome = with Instrument = edit device {
-    describe(driver.measure_past_leaf()) catch refusal { "refused: {refusal}" }
+fn measure(edit driver: Rangefinder, way: Way) -> Text {
+  match way {
+    :ordinary(range) => "{driver.measure(range)} mm"
+    :past_leaf => describe_sighting(driver.measure_past_leaf())
+    :series(round_count) => describe_series(driver.measure_series(round_count))
   }
-
-  report(label, device.shots - shots_before, outcome)
 }
 
-fn describe(sighting: Sighting) -> Text {
+fn describe_sighting(sighting: Sighting) -> Text {
   match sighting {
     :lone(distance) => "{distance} mm"
     :behind_leaf(target, leaf) => "{target} mm, behind a leaf at {leaf} mm"
@@ -29,23 +37,9 @@ fn describe(sighting: Sighting) -> Text {
   }
 }
 
-fn sight_series(label: Str, edit driver: Rangefinder, edit device: Simulator, rounds: RoundCount) {
-  shots_before = device.shots
-  outcome = with Instrument = edit device {
-    field_book_entry(driver.measure_series(rounds)) catch refusal { "refused: {refusal}" }
-  }
-
-  report(label, device.shots - shots_before, outcome)
-}
-
-fn field_book_entry(series: Series) -> Text {
+fn describe_series(series: Series) -> Text {
   distances = series.count.with_noun("distance", "distances")
   "{series.mean} mm from {distances}, with a spread of {series.spread} mm"
-}
-
-fn report(label: Str, shot_count: Int, outcome: Str) {
-  shots = shot_count.with_noun("shot", "shots")
-  Console.print("{label.pad_end(30)} {shots.pad_start(8)}  {outcome}")
 }
 
 fn main() {
@@ -58,13 +52,13 @@ fn main() {
 
   device.scene = [Surface { ..wall, share: 0.98 }, Surface { ..leaf, share: 0.02 }]
   sight("A leaf's edge in the beam", edit driver, edit device)
-  sight_past_leaf("Measured past the leaf", edit driver, edit device)
+  sight("Measured past the leaf", edit driver, edit device, :past_leaf)
 
   device.scene = [Surface { ..wall, share: 0.65 }, Surface { ..leaf, share: 0.35 }]
-  sight_past_leaf("Past a much brighter leaf", edit driver, edit device)
+  sight("Past a much brighter leaf", edit driver, edit device, :past_leaf)
 
   device.scene = [leaf]
-  sight("The leaf hides the wall", edit driver, edit device, Range { nearest: 20_000 })
+  sight("The leaf hides the wall", edit driver, edit device, :ordinary(Range { nearest: 20_000 }))
 
   device.scene = [wall]
   device.slips[:mhz_84] = 20_000
@@ -79,5 +73,5 @@ fn main() {
   sight("A gap in the canopy", edit driver, edit device)
 
   device.scene = [Surface { millimeters: 80_000.5 }]
-  sight_series("A control distance, 10 rounds", edit driver, edit device, rounds: 10)
+  sight("A control distance, 10 rounds", edit driver, edit device, :series(10))
 }
