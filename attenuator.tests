@@ -73,11 +73,11 @@ test "an echo is caught again at the attenuation that it had, however faint it h
   expect catch_light_again(1_000, 3, each(0.0, 800.0, 8_000.0, 32_000.0)) == (3, 1)
 }
 
-test "one that now saturates isn't caught" {
+test "an echo that now saturates isn't caught again" {
   expect catch_light_again(each(u16(1_000), 3_994), 3, 33_000.0) == (none, 1)
 }
 
-test "one that noise and gain alone could have saturated is caught a step higher" {
+test "an echo that noise and gain alone could have saturated is caught again a step higher" {
   strength = each(u16(3_995), 4_094)
   expect catch_light_again(strength, 3, 33_000.0) == (4, 2)
   expect catch_light_again(strength, 3, 66_000.0) == (none, 2)

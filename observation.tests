@@ -94,7 +94,7 @@ test "two readings' strengths may differ by their gain and noise, and no more" {
 }
 
 // Each may drift by 163 steps, and noise turns it by 104 at a strength of 1,000, or 2,100 at 50.
-test "their lags may differ by their drift and noise, however faint they are" {
+test "two readings' lags may differ by their drift and noise, however faint they are" {
   (strength, within, beyond) = each((u16(1_000), u16(534), u16(540)), (50, 4_520, 4_620))
   start = each(u16(0), 65_300)
   (early, late) = (reading(strength, start), reading(strength, start +% beyond))

@@ -20,7 +20,7 @@ test "a surface under a tenth as bright as the other isn't placed" {
   expect place_exactly([wall, Light(6_480.0, 20_200.0)]) == :brighter(6_480)
 }
 
-test "nor is one that noise could have put somewhere else" {
+test "a fainter surface that noise could have put somewhere else isn't placed" {
   expect place_exactly([Light(42_137.0, 110.0), Light(6_480.0, 14.0)]) == :brighter(42_137)
 }
 
@@ -57,7 +57,7 @@ test "what's placed is where it really is, up to the limits of noise, drift and 
 }
 
 // The rest are mostly a few centimeters apart, or faint, so that other pairs fit too.
-test "the brighter surface is nearly always placed at those limits" {
+test "the brighter surface is nearly always placed, at the limits of noise, drift and gain" {
   var rng = random.new(1), unplaced = 0
   for seed in 0..500 {
     scene = any_pair(edit rng)

@@ -24,13 +24,13 @@ test "a weak echo takes thirteen shots at first, and seven while the references 
   expect is_near(rig.measure(), 95_000, 2) and rig.last_shots == 7
 }
 
-test "a wall at 80 m is that weak" {
+test "a wall at 80 m is weak, so it takes thirteen shots and then seven" {
   var rig = Rig([wall(80_000)])
   expect is_near(rig.measure(), 80_000, 2) and rig.last_shots == 13
   expect is_near(rig.measure(), 80_000, 2) and rig.last_shots == 7
 }
 
-test "a weak reference takes as many" {
+test "a weak reference takes thirteen shots at first, and seven while the references last" {
   var rig = Rig([wall(42_000)], seed: each(0..20))
   rig.simulator.internal_strength = 500
   expect is_near(rig.measure(), 42_000, 1) and rig.last_shots == 13
@@ -256,7 +256,7 @@ test "a prism on a far hill doesn't pass for a wall 41 m away" {
   expect rig.measure() fails :disagreement
 }
 
-test "a bright prism on a far hill doesn't either" {
+test "a bright prism on a far hill is refused" {
   var rig = Rig([wall(4_760_000, reflectance: 2_500.0)], seed: each(0..200))
   expect rig.measure() fails _
 }

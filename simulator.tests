@@ -42,7 +42,7 @@ test "the internal path drifts with temperature and with time" {
   expect is_near(later.lag -% warm.lag, turn * 3 / 163, 60)
 }
 
-test "it drifts no more than the driver allows while a reference is fresh" {
+test "the simulator drifts no more than the driver allows while a reference is fresh" {
   // The wander is steepest on the hour, and a strong path keeps the noise small.
   var simulator = Simulator([])
   simulator.internal_strength = 4_000

@@ -18,7 +18,7 @@ test "a window that's too fine leaves several candidates" {
   expect candidates(windows_of([coarse, Window { period: 235, start: 0, width: 4 }])) == :several
 }
 
-test "windows that never overlap leave none" {
+test "windows that never overlap leave no candidate" {
   expect candidates(windows_of([coarse, Window { period: 13_000, start: 0, width: 99 }])) == :zero
 }
 
@@ -45,7 +45,7 @@ test "the nearest millimeter goes by the ends before they were rounded, and a ha
   expect nearest_in([coarse, Window { ..fine, end_rounding: 501 }]) == 42_000
 }
 
-test "each of those ends comes from the window that's the tightest there" {
+test "the nearest millimeter goes by the window that's the tightest at each end" {
   fine = Window { period: 1_570, start: 1_179, width: 9, start_rounding: 500, end_rounding: 9_000 }
   finer = Window { period: 1_999, start: 15, width: 8, start_rounding: 9, end_rounding: 400 }
   expect nearest_in([coarse, fine, finer]) == 42_001

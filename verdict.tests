@@ -26,7 +26,7 @@ test "the five main tones settle any distance, and so can four" (distance: Insid
   expect answer(read_at(each(main_tones, four_tones), distance)) == distance
 }
 
-test "no three of those four do, though they have only one candidate" {
+test "three tones don't settle a distance, though they have only one candidate" {
   missing = each(four_tones)
   windows = read_at(four_tones.filter(tone => tone != missing), 42_000)
   expect candidates(windows) is :one(_)
@@ -60,7 +60,7 @@ test "a bad reading among the main tones alone leaves the distance in doubt" {
   expect judge(windows) is :doubtful(_)
 }
 
-test "so does one among four, unless it's very little out" {
+test "a bad reading among four leaves the distance in doubt, unless it's very little out" {
   bad = each(four_tones)
   var windows = read_at(four_tones, 42_000)
   error = bad.period * each(1..20) / 20
@@ -97,7 +97,7 @@ test "four readings don't outvote a fifth" {
   expect judge(windows) == :doubtful(Int(Tone.mhz_4))
 }
 
-test "five don't either, if they would then be too coarse" {
+test "five readings don't outvote a sixth, if they would then be too coarse" {
   var windows = read_at([:mhz_1, :mhz_4, :mhz_10, :mhz_27, :mhz_84], 42_000)
   windows[Int(Tone.mhz_246)] = window_at(:mhz_246, 42_300)
   expect judge(windows) == :doubtful(Int(Tone.mhz_246))

@@ -50,7 +50,7 @@ test "a tone that's read again after a restart takes a new reference, and hasn't
   expect is_near(rig.measure(), 80_000, 2) and rig.last_shots == 14
 }
 
-test "anything that stops that reading is refused with its own reason" {
+test "a fault while a tone is read again is refused as a fault" {
   shots = each(12, 13)
   var rig = Rig([far_wall])
   rig.restarts_after = 12
@@ -136,7 +136,7 @@ test "an echo that's weak one step after it saturated is refused at once, at any
   expect rig.last_aims.count(aim => aim.0 == tone) == 3
 }
 
-test "that's also so if the tones before it disagreed" {
+test "an echo that's weak one step after it saturated is refused at once, after tones that disagree" {
   var rig = Rig([wall(42_000)])
   rig.simulator.slips = Map.of_pairs([(Tone.mhz_10, u16(21_000)), (Tone.mhz_84, u16(33_000))])
   rig.tamper = flicker(:mhz_27, _, _, _)

@@ -89,7 +89,7 @@ test "a clear wall is lone, in ten shots at first and five while the references 
   expect rig.measure_past_leaf(Range { farthest: 41_990 }) fails :too_far
 }
 
-test "the sky is refused after one shot" {
+test "past a leaf, the sky is refused after one shot" {
   var rig = Rig([])
   expect rig.measure_past_leaf() fails :too_faint
   expect rig.last_shots == 1
@@ -163,7 +163,7 @@ test "an echo under 100 is refused if there's no sign of a leaf before it" {
   expect rig.last_shots == 10
 }
 
-test "so are two equal echoes that cancel at the first tone" {
+test "two equal echoes that cancel at the first tone are refused as faint" {
   var rig = Rig([glowing(70_500, 1_000.0), glowing(10_000, 1_000.0)])
   expect rig.measure_past_leaf() fails :too_faint
   expect rig.last_shots == 1
@@ -183,7 +183,7 @@ test "ambiguous tones give a shared distance if a pair fits, and are otherwise s
   expect rig.last_shots == 18
 }
 
-test "it ends as an ordinary measurement, in the same shots, unless that could be a pair" (
+test "measuring past a leaf ends as an ordinary measurement, unless that could be a pair" (
   seed: u32,
 ) {
   var rng = random.new(seed), rig = Rig([], seed)

@@ -14,7 +14,7 @@ test "a wall between two millimeters gives the nearer one" {
   expect rig.measure() == expected
 }
 
-test "so does a series" {
+test "a series on a wall between two millimeters gives the nearer one" {
   var rig = Rig([Surface { millimeters: 20_000.9 }])
   expect rig.measure_series(20).mean == 20_001
 }

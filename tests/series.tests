@@ -100,7 +100,7 @@ test "a bad reference ends the series at once" {
   expect rig.last_shots == 2
 }
 
-test "it does so even if earlier rounds gave distances" {
+test "a bad reference ends the series, even if earlier rounds gave distances" {
   var rig = Rig(clear())
   _ = rig.measure()
   rig.simulator.internal_strength = 200
@@ -195,7 +195,7 @@ test "a leaf that hides the wall for some rounds isn't averaged with it" {
   expect rig.last_shots == 21
 }
 
-test "a range that leaves that leaf out gives the wall" {
+test "a series gives the wall if the range leaves out a leaf that hides it for some rounds" {
   var rig = Rig(clear())
   rig.scenes_after[15] = [wall(6_480, reflectance: 0.2)]
   expect rig.measure_series(5, Range { nearest: 20_000 }) == booked(42_000, count: 2)
@@ -212,7 +212,7 @@ test "rounds on three surfaces aren't averaged, though their mean is on one" {
     and narrowed.last_shots == 20
 }
 
-test "any two rounds that are over 50 mm apart end it, though each is near the one before" {
+test "any two rounds that are over 50 mm apart end the series, though each is near the one before" {
   var rig = Rig(clear())
   rig.scenes_after = Map.of_pairs([(10, [wall(42_026)]), (15, clear())])
   rig.scenes_after[20] = [wall(41_975)]

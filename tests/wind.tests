@@ -17,7 +17,7 @@ test "a leaf's edge that comes nearer isn't taken for a pair" {
   }
 }
 
-test "nor is a wall that fades" {
+test "a wall that fades isn't taken for a pair" {
   wall = Surface { millimeters: 46_000.0, reflectance: 0.05 }
   var rig = Rig { ..Rig([wall]), fading: 0.97 }
   expect rig.measure_past_leaf() fails :leaf_in_beam
@@ -101,12 +101,12 @@ test "a leaf that hides the wall partway through is refused, whatever the range"
   expect ordinary.last_shots == 13 and past_leaf.last_shots == 13
 }
 
-test "a series skips that round" {
+test "a series skips a round in which a leaf hides the wall partway through" {
   var rig = replaced([far_wall], 3, [hiding_leaf])
   expect rig.measure_series(5, Range { nearest: 40_000 }) fails :too_near
 }
 
-test "it's refused whatever the noise, and whether the leaf comes or goes" {
+test "a leaf that hides or uncovers the wall partway through is refused, whatever the noise" {
   (first, later) = each((far_wall, hiding_leaf), (hiding_leaf, far_wall))
   for seed in 0..200 {
     var rig = replaced([first], 3, [later], seed)
