@@ -51,6 +51,14 @@ test "a stale reference is measured again, and the new one is kept" {
   expect is_near(rig.measure(), 42_000, 1) and rig.last_shots == 5
 }
 
+test "a reference that goes stale before its tone is read again is measured again" {
+  var rig = Rig([wall(80_000)])
+  expect rig.measure() == 80_000 and rig.last_shots == 13
+  rig.simulator.wait(29_700ms)
+  expect rig.measure() == 80_000 and rig.last_shots == 8
+  expect rig.last_aims.last() == (Tone.mhz_1, instrument.Beam.internal)
+}
+
 test "a restart makes every reference stale, though the clock and the thermometer don't show it" {
   var rig = Rig([wall(42_000)])
   _ = rig.measure()

@@ -95,6 +95,13 @@ test "a restart past a leaf is only refused between an echo and its reference" {
   expect (outcome_of(() => rig.measure_past_leaf()), rig.last_shots) == expected
 }
 
+test "a restart after all eight tones only takes new references for those that are read again" {
+  (restarts_after, shots) = each((16, 20), (17, 19))
+  var rig = Rig(shaded())
+  rig.restarts_after = restarts_after
+  expect rig.measure_past_leaf() == :behind_leaf(42_000, 6_480) and rig.last_shots == shots
+}
+
 test "what a saturated sample says makes no difference past a leaf" (
   strength: Saturated,
   lag: u16,

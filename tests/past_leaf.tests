@@ -1,7 +1,7 @@
 // Measures past a leaf on the simulator, using only what an importer can see.
 import random
 import rangefinder { Range, Sighting }
-import ../helpers { Rig, glowing, is_near, outcome_of, shaded, wall }
+import ../helpers { Outcome, Rig, glowing, is_near, outcome_of, shaded, wall }
 import ../instrument { Tone }
 
 fn is_behind(sighting: Sighting, target: Int, leaf: Int) -> Bool {
@@ -60,6 +60,17 @@ test "a target outside the range is refused, and the leaf isn't given in its pla
   )
 
   expect rig.measure_past_leaf(range) fails reason
+}
+
+test "a target behind a leaf may be at either end of the range, and no farther" {
+  (range, expected): (Range, Outcome<Sighting>) = each(
+    (Range { nearest: 42_000, farthest: 42_000 }, :gave(:behind_leaf(42_000, 6_480))),
+    (Range { nearest: 42_001 }, :refused(:too_near)),
+    (Range { farthest: 41_999 }, :refused(:too_far)),
+  )
+
+  var rig = Rig(shaded())
+  expect outcome_of(() => rig.measure_past_leaf(range)) == expected and rig.last_shots == 18
 }
 
 test "a surface that's far brighter than the other is shared, even if it's the leaf" {

@@ -16,6 +16,21 @@ test "a series shares its references with the next one, and with an ordinary mea
   expect rig.measure() == 42_000 and rig.simulator.shots == 30 + 25 + 5
 }
 
+test "a series takes new references if they go stale before its last round" {
+  (pause, shots) = each((29_500ms, 30), (29s, 25))
+  var rig = Rig(clear())
+  _ = rig.measure()
+  rig.simulator.wait(pause)
+  expect rig.measure_series(5) == booked(42_000, count: 5) and rig.last_shots == shots
+}
+
+test "a series uses the references that were taken past a leaf" {
+  var rig = Rig(shaded())
+  expect rig.measure_past_leaf() == :behind_leaf(42_000, 6_480) and rig.last_shots == 18
+  rig.simulator.scene = clear()
+  expect rig.measure_series(5) == booked(42_000, count: 5) and rig.last_shots == 25
+}
+
 test "a series can have from one round to twenty" {
   (count, shots) = each((1, 10), (20, 105))
   var rig = Rig(clear())
@@ -65,6 +80,12 @@ test "if every round is refused, the reason is the last one's" {
   rig.scenes_after[6] = []
   expect rig.measure_series(3) fails :too_faint
   expect rig.last_shots == 7
+}
+
+test "a series on a prism at arm's length is too bright" {
+  var rig = Rig([wall(600, reflectance: 500.0)])
+  expect rig.measure_series(3) fails :too_bright
+  expect rig.last_shots == 6
 }
 
 test "the range applies to every round" {

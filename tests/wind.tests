@@ -1,6 +1,6 @@
 // Measures scenes that change during a measurement, using only what an importer can see.
 import random
-import rangefinder { Range, Sighting }
+import rangefinder { Range, Series, Sighting }
 import ../helpers { Rig, glowing, is_near }
 import ../simulator { Surface }
 
@@ -89,6 +89,17 @@ fn either_way(edit rng: random.Rng) -> F64 {
   (1.0 + 2.0 * rng.float()) / if rng.chance(0.5) { 3.0 } else { -3.0 }
 }
 
+// A weak wall's six tones are read in twelve shots.
+test "a tone that saturates when it's read again has changed, and the attenuation doesn't move" {
+  wall = Surface { millimeters: 80_000.0 }
+  var rig = replaced([wall], 12, [Surface { millimeters: 3_000.0 }])
+  expect rig.measure() fails :leaf_in_beam
+  expect rig.last_shots == 13
+
+  rig.simulator.scene = [wall]
+  expect rig.measure() == 80_000 and rig.last_shots == 7
+}
+
 // These two are about equally bright.
 const far_wall = Surface { millimeters: 50_600.0 }
 const hiding_leaf = Surface { millimeters: 29_180.0, reflectance: 0.1 }
@@ -102,8 +113,10 @@ test "a leaf that hides the wall partway through is refused, whatever the range"
 }
 
 test "a series skips a round in which a leaf hides the wall partway through" {
-  var rig = replaced([far_wall], 3, [hiding_leaf])
-  expect rig.measure_series(5, Range { nearest: 40_000 }) fails :too_near
+  var rig = replaced([far_wall], 3, [hiding_leaf]), narrowed = copy rig
+  expect rig.measure_series(5) == Series { mean: 29_180, count: 4, spread: 0 }
+  expect rig.last_shots == 33
+  expect narrowed.measure_series(5, Range { nearest: 40_000 }) fails :too_near
 }
 
 test "a leaf that hides or uncovers the wall partway through is refused, whatever the noise" {
