@@ -1,8 +1,7 @@
 // Sets the attenuation so that an echo is strong, but doesn't saturate the detector.
 
-import ./brightness { gain_error }
 import ./instrument { Attenuation, Instrument, Sample, Tone }
-import ./instrument { full_scale, max_attenuation, max_noise }
+import ./instrument { full_scale, max_attenuation, max_gain_error, max_noise }
 import ./refusal { Refusal }
 
 // An echo this strong isn't worth another shot.
@@ -154,7 +153,8 @@ fn catch_unsaturated(tone: Tone, attenuation: Attenuation) -> Echo? fails Refusa
 
 // Says whether noise and gain alone could saturate the next sample of an echo this strong.
 fn is_nearly_saturated(strength: u16) -> Bool {
-  (Int(strength) + max_noise) * (100 + gain_error) >= (full_scale - max_noise) * (100 - gain_error)
+  (Int(strength) + max_noise) * (100 + max_gain_error)
+    >= (full_scale - max_noise) * (100 - max_gain_error)
 }
 
 // Returns how many times an echo could double without passing the best strength.

@@ -5,14 +5,11 @@
 // shows even when their sum has a believable lag, as it does if they're equally bright.
 
 import ./attenuator { Echo }
-import ./instrument { max_noise }
+import ./instrument { max_gain_error, max_noise }
 import ./reference { Usable }
 
 // The internal path has this brightness.
 const unit = 1_000_000
-
-// How many percent the attenuator and the detector together may be from their nominal gain.
-pub const gain_error = 1
 
 // What a surface's brightness could be, given the noise.
 pub data Brightness { least: Int, most: Int }
@@ -69,8 +66,8 @@ fn allowing(noise: Int, echo: Echo, internal: Usable) -> Brightness {
 
   weakest = max(Int(echo.sample.strength) - noise, 0) << echo.attenuation
   strongest = (Int(echo.sample.strength) + noise) << echo.attenuation
-  greatest_divisor = (Int(internal.strength) + noise) * (100 + gain_error)
-  least_divisor = (Int(internal.strength) - noise) * (100 - gain_error)
+  greatest_divisor = (Int(internal.strength) + noise) * (100 + max_gain_error)
+  least_divisor = (Int(internal.strength) - noise) * (100 - max_gain_error)
   Brightness {
     least: weakest * unit * 100 / greatest_divisor,
     most: (strongest * unit * 100).ceil_div(least_divisor),

@@ -33,6 +33,9 @@ pub const max_noise = 10
 // tone.
 pub const max_drift = turn / 400
 
+// How many percent the attenuator and the detector together may be from their nominal gain.
+internal const max_gain_error = 1
+
 // Each step halves the light that reaches the detector.
 pub const max_attenuation = 15
 pub type Attenuation = Int where 0 <= it <= max_attenuation

@@ -3,6 +3,7 @@
 // In a faint echo, noise and a slip together can look just like a leaf. So fitting a pair isn't
 // enough to show that there is one.
 
+import ./accuracy { max_error }
 import ./brightness
 import ./instrument { Tone }
 import ./observation { Reading, Readings }
@@ -31,7 +32,7 @@ pub fn is_ruled_out(readings: Readings) -> Bool {
 pub fn is_only_near(readings: Readings, position: Position) -> Bool {
   Tone.all.all(bad => match lone_candidates(readings, bad) {
     :zero => true
-    :one(stretch) => verdict.is_within(stretch, verdict.max_error_with_bad_reading, position)
+    :one(stretch) => verdict.is_within(stretch, max_error, position)
     :several => false
   })
 }

@@ -4,8 +4,7 @@
 
 import math { tau }
 import ./attenuator { Echo }
-import ./brightness { gain_error }
-import ./instrument { Tone, max_drift, max_noise, turn }
+import ./instrument { Tone, max_drift, max_gain_error, max_noise, turn }
 import ./reference { Reference }
 import ./unwrap { slot_count }
 import ./wave { Wave }
@@ -27,8 +26,11 @@ pub type Observation {
   reference_noise: F64,
 }
 
-const least_gain = 1.0 - F64(gain_error) / 100.0
-const most_gain = 1.0 + F64(gain_error) / 100.0
+const least_gain = 1.0 - F64(max_gain_error) / 100.0
+const most_gain = 1.0 + F64(max_gain_error) / 100.0
+
+// `max_drift` is an untyped division, which Stet won't convert to a float in case its remainder was
+// wanted. Giving it a type where it's declared would break importers that use it as a u16.
 const drift_steps: Int = max_drift
 const drift = Wave.at(tau * F64(drift_steps) / F64(turn))
 

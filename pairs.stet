@@ -35,16 +35,14 @@ const max_patches = 30_000
 // it further would use up the time that the next question needs.
 const min_width = 0.001
 
-const axes = [
-  Wave { x: 1.0, y: 0.0 },
-  Wave { x: -1.0, y: 0.0 },
-  Wave { x: 0.0, y: 1.0 },
-  Wave { x: 0.0, y: -1.0 },
-]
+// Waves of length 1, by their lag.
+const no_lag = Wave { x: 1.0, y: 0.0 }
+const half_turn = Wave { x: -1.0, y: 0.0 }
+const axes = [no_lag, half_turn, Wave { x: 0.0, y: 1.0 }, Wave { x: 0.0, y: -1.0 }]
 
 pub fn Search.new(observations: Observations) -> Search {
   var brightest = 0.0
-  for observed in observations { brightest = max(brightest, observed.reach(axes[0])) }
+  for observed in observations { brightest = max(brightest, observed.reach(no_lag)) }
 
   everywhere = Span { first: 0.0, last: F64(search_end) }
   mixes = Mixes(max_cancellation * brightest)
@@ -52,8 +50,9 @@ pub fn Search.new(observations: Observations) -> Search {
   Search { observations, patches: Deque.of([patch]), work_left: max_patches }
 }
 
-// Looks for a pair that fits, and isn't expected. `is_expected` says whether every pair is whose
-// brighter surface is in the first span, and whose fainter one is in the second.
+// Looks for a pair that fits, other than those that the caller already expects. `is_expected` is
+// given a span for the brighter surface and one for the fainter, and returns true only if it
+// expects every pair in them. Those are skipped, and kept for the next call.
 pub fn Search.find(edit self, is_expected: pure fn(Span, Span) -> Bool) -> Found {
   var expected = List<Patch>(), found = Found.nothing
 
@@ -149,14 +148,15 @@ fn Span.halves(self) -> (Span, Span) {
 }
 
 // The waves at one tone from a surface of brightness 1 that's anywhere in a span. They're turned
-// from the middle one by up to the lag of `spread`, either way.
+// from the middle one by up to the lag of `spread`, either way, so a spread of half a turn covers
+// every lag.
 type Arc { middle: Wave, spread: Wave }
 
-fn Arc.whole() -> Arc { Arc { middle: axes[0], spread: axes[1] } }
+fn Arc.whole() -> Arc { Arc { middle: no_lag, spread: half_turn } }
 
 fn Arc.new(observed: Observation, span: Span) -> Arc {
   radians = observed.radians_per_mm * span.width() / 2.0
-  spread = if radians < pi { Wave.at(radians) } else { axes[1] }
+  spread = if radians < pi { Wave.at(radians) } else { half_turn }
   Arc { middle: observed.wave_from(span.middle()), spread }
 }
 

@@ -1,5 +1,7 @@
-// Decides which of two surfaces in the beam can be given a distance.
+// Decides which of two surfaces in the beam can be given a distance. A surface is only placed if
+// every pair that fits has it within `max_error` of that place.
 
+import ./accuracy { max_error }
 import ./instrument { Tone }
 import ./lone
 import ./observation { Observations, Readings }
@@ -7,9 +9,6 @@ import ./pairs { Pair, Search, Source, Span }
 import ./unwrap { Position, search_end }
 
 pub type Placed = both(nearer: Position, farther: Position) | brighter(Position) | neither
-
-// How many millimeters a surface may be from where it's placed, in any pair that fits.
-const max_error = 25
 
 // A slip or a third surface can mimic one that's fainter than this, compared with the other.
 const min_ratio = 0.1

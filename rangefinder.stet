@@ -7,6 +7,7 @@ pub module
 
 part past_leaf, series, promises, proofs/rangefinder
 
+import ./accuracy { max_error }
 import ./attenuator { Attenuator, good_strength, is_better_setting }
 import ./brightness { Brightness, Seen }
 import ./instrument { Instrument, Sample, Tone }

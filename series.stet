@@ -5,7 +5,7 @@ part of rangefinder
 pub type RoundCount = Int where 1 <= it <= 20
 
 // Rounds that are more millimeters apart than this can't both be within 25 mm of one surface.
-const max_spread = 50
+const max_spread = 2 * max_error
 
 // What a series gives for the field book.
 pub data Series {
@@ -142,5 +142,5 @@ fn summarize(rounds: [Round]) -> Series {
 // other can pull harder, but everything between those is within 25 mm of one.
 fn Round.vouches_for(self, mean: Millimeters) -> Bool {
   pull = if @is_weak { 20 } else { 10 }
-  (mean - @distance).abs() + pull <= 25
+  (mean - @distance).abs() + pull <= max_error
 }

@@ -3,12 +3,9 @@
 // Having one candidate isn't enough, since a bad reading often lands on a wrong one by chance. So
 // the candidate also has to stand with each frequency left out in turn.
 
+import ./accuracy { max_error, max_error_if_all_right }
 import ./unwrap { Position, Stretch, Windows, all_allow, candidates, is_sole_candidate }
 import ./unwrap { has_candidate, search_end, slot_count }
-
-// How many millimeters an answer may be out if every reading is right, and if any one is wrong.
-const max_error = 5
-pub const max_error_with_bad_reading = 25
 
 // How many readings it takes to outvote one. A disagreement often means a leaf, and with a choice
 // of which reading to drop, four others can agree on a blend of two surfaces by chance.
@@ -117,12 +114,14 @@ fn confirm(windows: Windows, candidate: Stretch) -> Verdict {
   }
 
   millimeters = unwrap.nearest_millimeter(windows, candidate)
-  if not is_within(candidate, max_error, millimeters) { return :doubtful(slot_count - 1) }
+  if not is_within(candidate, max_error_if_all_right, millimeters) {
+    return :doubtful(slot_count - 1)
+  }
 
   for slot in 0..slot_count {
     if windows[slot] is none { continue }
     :one(wider) = candidates(without(windows, slot)) else return :doubtful(slot)
-    if not is_within(wider, max_error_with_bad_reading, millimeters) { return :doubtful(slot) }
+    if not is_within(wider, max_error, millimeters) { return :doubtful(slot) }
   }
 
   :settled(Fix { millimeters, candidate, accepted: windows })
