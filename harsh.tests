@@ -4,7 +4,7 @@ import math { tau }
 import random
 import ./attenuator { Echo }
 import ./instrument { Beam, Instrument, Sample, Tone }
-import ./observation { Reading, Readings }
+import ./reading { Reading, Readings }
 
 // A surface, and the strength of its unattenuated echo.
 pub data Light { millimeters: F64, strength: F64 }

@@ -6,7 +6,7 @@
 import ./accuracy { max_error }
 import ./brightness
 import ./instrument { Tone }
-import ./observation { Reading, Readings }
+import ./reading { Reading, Readings }
 import ./reference
 import ./unwrap { Candidates, Position, Windows, candidates, slot_count }
 import ./verdict

@@ -3,17 +3,10 @@
 // however faint.
 
 import math { tau }
-import ./attenuator { Echo }
 import ./instrument { Tone, max_drift, max_gain_error, max_noise, turn }
-import ./reference { Reference }
+import ./reading { Reading, Readings }
 import ./unwrap { slot_count }
 import ./wave { Wave }
-
-// One tone's echo, and the reference that corrects it.
-pub data Reading { echo: Echo, internal: Reference }
-
-// A reading for each tone, from coarse to fine.
-pub type Readings = [Reading; slot_count]
 
 // A reading, scaled so that the internal path has a brightness of 1. Its waves are turned so that
 // the echo that was measured has no lag.

@@ -1,4 +1,5 @@
 import random
+import ./attenuator { Echo }
 import ./harsh { Harsh, Light, any_internal, any_pair }
 import ./instrument { Attenuation, Sample }
 

@@ -4,8 +4,9 @@
 import ./accuracy { max_error }
 import ./instrument { Tone }
 import ./lone
-import ./observation { Observations, Readings }
+import ./observation { Observations }
 import ./pairs { Pair, Search, Source, Span }
+import ./reading { Readings }
 import ./unwrap { Position, search_end }
 
 pub type Placed = both(nearer: Position, farther: Position) | brighter(Position) | neither

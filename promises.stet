@@ -3,8 +3,8 @@
 
 part of rangefinder
 
-// The slots hold every reading that this measurement has taken, and nothing else.
-spec fn are_the_readings(windows: Windows) -> Bool {
+// The slots hold the window of every reading that this measurement has taken, and nothing else.
+spec fn are_the_windows(windows: Windows) -> Bool {
   (every reference.window(tone, _, _) returned window { windows[Int(tone)] == window })
     and every tone: Tone {
       windows[Int(tone)] is none or reference.window(tone) returned _

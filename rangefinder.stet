@@ -11,8 +11,9 @@ import ./accuracy { max_error }
 import ./attenuator { Attenuator, good_strength, is_better_setting }
 import ./brightness { Brightness, Seen }
 import ./instrument { Instrument, Sample, Tone }
-import ./observation { Reading, Readings }
+import ./observation
 import ./placing
+import ./reading { Reading, Readings }
 import ./reference { Reference }
 import ./refusal
 import ./unwrap { Position, Window, Windows, has_candidate, slot_count }
@@ -49,7 +50,7 @@ pub fn Rangefinder.measure(edit self, range: Range = Range {}) -> Millimeters fa
       }
   }
 
-  claim before verdict.judge(windows) { are_the_readings(windows) }
+  claim before verdict.judge(windows) { are_the_windows(windows) }
 
   // **The truth** is within 5 mm if every reading is right, and 25 mm if any one is wrong.
   claim if succeeds {
@@ -271,7 +272,7 @@ fn Rangefinder.settle(edit self, edit taken: Taken) -> Position fails Refusal {
 
   var windows: Windows = [none; slot_count], seen = Seen {}
   loop {
-    invariant are_the_readings(windows) and fits_every_echo(seen.possible)
+    invariant are_the_windows(windows) and fits_every_echo(seen.possible)
     invariant hold_the_truth(windows) and holds_the_brightness(seen.possible)
     invariant is_between_tones() and keeps_new_references(@references)
     invariant seen.has_weak_sample or are_all_strong()

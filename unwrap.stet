@@ -1,14 +1,14 @@
-// Finds the distances that agree with a set of phase readings.
+// Finds the distances that agree with a set of windows.
 //
-// One reading gives the distance only up to a whole number of periods, so it allows a window of
-// distances that repeats. A candidate is an unbroken stretch of whole millimeters that lies in a
-// window of every reading.
+// One tone's lag gives the distance only up to a whole number of periods, so it allows a window of
+// distances that repeats. A candidate is an unbroken stretch of whole millimeters that lies in
+// every window.
 
 // This is longer than any tone's period.
 pub const max_period = 1 << 17
 
 // The search goes well past the instrument's range. Otherwise a surface just beyond it would be cut
-// off at the edge, and look like a precise reading of the last millimeter.
+// off at the edge, and look as if it were exactly at the last millimeter.
 pub const search_end = 120_000
 
 pub type Period = Int where 1 <= it <= max_period

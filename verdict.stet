@@ -1,14 +1,14 @@
-// Decides whether the frequencies that have been read so far settle the distance.
+// Decides whether the windows so far, one for each tone that has been read, settle the distance.
 //
-// Having one candidate isn't enough, since a bad reading often lands on a wrong one by chance. So
+// Having one candidate isn't enough, since a bad window often lands on a wrong one by chance. So
 // the candidate also has to stand with each frequency left out in turn.
 
 import ./accuracy { max_error, max_error_if_all_right }
 import ./unwrap { Position, Stretch, Windows, all_allow, candidates, is_sole_candidate }
 import ./unwrap { has_candidate, search_end, slot_count }
 
-// How many readings it takes to outvote one. A disagreement often means a leaf, and with a choice
-// of which reading to drop, four others can agree on a blend of two surfaces by chance.
+// How many windows it takes to outvote one. A disagreement often means a leaf, and with a choice
+// of which window to drop, four others can agree on a blend of two surfaces by chance.
 const min_majority = 5
 
 pub type Slot = Int where 0 <= it < slot_count
@@ -17,7 +17,7 @@ pub type Slot = Int where 0 <= it < slot_count
 pub data Fix { millimeters: Position, candidate: Stretch, accepted: Windows }
 
 // If the verdict is `doubtful`, another frequency near that slot's is the likeliest to help. If
-// it's `contradictory`, at least two readings are wrong, and no further one can mend that.
+// it's `contradictory`, at least two windows are wrong, and no further one can mend that.
 pub type Verdict = settled(Fix) | doubtful(Slot) | contradictory
 
 // The distance agrees with every window, except perhaps the one in `bad`.
@@ -45,7 +45,7 @@ pub spec fn is_sound(fix: Fix, windows: Windows) -> Bool {
     }
 }
 
-// Wherever the surface really is, the answer is close to it unless two readings are wrong.
+// Wherever the surface really is, the answer is close to it unless two windows are wrong.
 pub spec fn is_near_truth(answer: Int, windows: Windows) -> Bool {
   every truth in 0..search_end {
     (not all_allow(windows, truth) or (answer - truth).abs() <= 5) and every bad in 0..slot_count {
@@ -59,7 +59,7 @@ pub fn judge(windows: Windows, may_outvote: Bool = true) -> Verdict {
   claim if result is :settled(fix) { is_near_truth(fix.millimeters, windows) }
   claim (result is :contradictory) == are_two_wrong(windows)
 
-  // A reading is only outvoted if they disagree, and then by at least five others.
+  // A window is only outvoted if the windows disagree, and then by at least five others.
   claim if result is :settled(fix) and fix.accepted != windows {
     may_outvote
       and not has_candidate(windows)
@@ -86,7 +86,7 @@ pub fn is_contradictory(windows: Windows) -> Bool {
   true
 }
 
-// Looks for the one reading that keeps the others from agreeing, and judges them without it.
+// Looks for the one window that keeps the others from agreeing, and judges them without it.
 fn set_one_aside(windows: Windows) -> Verdict {
   var suspect: Slot? = none
   for slot in 0..slot_count {
@@ -105,7 +105,7 @@ fn set_one_aside(windows: Windows) -> Verdict {
   :doubtful(bad)
 }
 
-// Settles on the middle of the only candidate, if it's narrow and rests on no single reading.
+// Settles on the middle of the only candidate, if it's narrow and rests on no single window.
 fn confirm(windows: Windows, candidate: Stretch) -> Verdict {
   proved require is_sole_candidate(windows, candidate)
   claim result is not :contradictory

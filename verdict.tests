@@ -35,7 +35,7 @@ test "three tones don't settle a distance, though they have only one candidate" 
 
 test "with nothing read, the distance is in doubt" { expect judge(read_at([], 0)) is :doubtful(_) }
 
-test "a bad reading is set aside once the others can stand without it" {
+test "a bad window is set aside once the others can stand without it" {
   bad = each(Tone.all)
   var windows = read_at(Tone.all, 42_000)
   windows[Int(bad)] = window_at(bad, 42_000 + bad.period / 3)
@@ -44,7 +44,7 @@ test "a bad reading is set aside once the others can stand without it" {
   expect fix.accepted == read_at(Tone.all.filter(tone => tone != bad), 42_000)
 }
 
-test "a bad reading leaves the distance in doubt if it may not be outvoted" {
+test "a bad window leaves the distance in doubt if it may not be outvoted" {
   var windows = read_at(Tone.all, 42_000)
   expect judge(windows, may_outvote: false) is :settled(_)
   windows[Int(Tone.mhz_10)] = window_at(:mhz_10, 47_000)
@@ -53,14 +53,14 @@ test "a bad reading leaves the distance in doubt if it may not be outvoted" {
   expect judge(windows, may_outvote: false) == :contradictory
 }
 
-test "a bad reading among the main tones alone leaves the distance in doubt" {
+test "a bad window among the main tones alone leaves the distance in doubt" {
   bad = each(main_tones)
   var windows = read_at(main_tones, 42_000)
   windows[Int(bad)] = window_at(bad, 42_000 + bad.period * each(1..20) / 20)
   expect judge(windows) is :doubtful(_)
 }
 
-test "a bad reading among four leaves the distance in doubt, unless it's very little out" {
+test "a bad window among four leaves the distance in doubt, unless it's very little out" {
   bad = each(four_tones)
   var windows = read_at(four_tones, 42_000)
   error = bad.period * each(1..20) / 20
@@ -73,13 +73,13 @@ test "a bad reading among four leaves the distance in doubt, unless it's very li
   }
 }
 
-test "neither of two readings is set aside if either could be the bad one" {
+test "neither of two windows is set aside if either could be the bad one" {
   var windows = read_at(Tone.all.filter(tone => tone != :mhz_246), 42_000)
   windows[Int(Tone.mhz_920)] = window_at(:mhz_920, 42_006)
   expect judge(windows) == :doubtful(Int(Tone.mhz_678))
 }
 
-test "two bad readings are a contradiction" {
+test "two bad windows are a contradiction" {
   var windows = read_at(Tone.all, 42_000)
   for bad in [Tone.mhz_10, :mhz_678] { windows[Int(bad)] = window_at(bad, 42_000 + bad.period / 3) }
   expect judge(windows) == :contradictory
@@ -91,13 +91,13 @@ test "several candidates leave the distance in doubt" {
   expect judge(windows) is :doubtful(_)
 }
 
-test "four readings don't outvote a fifth" {
+test "four windows don't outvote a fifth" {
   var windows = read_at(four_tones, 42_000)
   windows[Int(Tone.mhz_4)] = window_at(:mhz_4, 50_000)
   expect judge(windows) == :doubtful(Int(Tone.mhz_4))
 }
 
-test "five readings don't outvote a sixth, if they would then be too coarse" {
+test "five windows don't outvote a sixth, if they would then be too coarse" {
   var windows = read_at([:mhz_1, :mhz_4, :mhz_10, :mhz_27, :mhz_84], 42_000)
   windows[Int(Tone.mhz_246)] = window_at(:mhz_246, 42_300)
   expect judge(windows) == :doubtful(Int(Tone.mhz_246))
