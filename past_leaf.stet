@@ -60,7 +60,7 @@ pub fn Rangefinder.measure_past_leaf(edit self, range: Range = Range {}) -> Sigh
   // reference.
   claim before placing.place(readings) {
     every tone: Tone {
-      is_reading_of(tone, readings[Int(tone)], old @references[Int(tone)])
+      is_reading_of(tone, readings[Int(tone)], old @references.kept(tone))
     }
   }
 
@@ -120,9 +120,7 @@ type Survey = settled(Position) | unsettled(Refusal, Readings, has_changed: Bool
 
 // Takes every shot, so the laser is off before the search for a pair begins.
 fn Rangefinder.survey(edit self) -> Survey fails Refusal {
-  _laser = Laser {}
-  if Instrument.laser_on() is :fault { fail :instrument_fault }
-
+  _laser = laser.turn_on()
   var taken = Taken {}
   distance = @find_distance(edit taken) catch refusal {
     if not could_be_pair(refusal, taken) { fail refusal }
@@ -160,14 +158,12 @@ fn could_be_pair(refusal: Refusal, taken: Taken) -> Bool {
 // Reads a tone however faint its echo is, since two echoes can cancel.
 fn Rangefinder.read_any_echo(edit self, tone: Tone) -> Reading fails Refusal {
   claim every Instrument.shoot(shot, _) returned _ { shot == tone }
-  claim if succeeds { is_reading_of(tone, result, old @references[Int(tone)]) }
+  claim if succeeds { is_reading_of(tone, result, old @references.kept(tone)) }
   claim keeps_new_references(@references) and are_kept_or_new(@references, old @references)
-  claim every other: Tone {
-    other == tone or @references[Int(other)] == old @references[Int(other)]
-  }
+  claim are_others_untouched(tone, @references, old @references)
 
   echo = @attenuator.catch_echo(tone)
-  Reading { echo, internal: @fresh_reference(tone, echo.sample) }
+  Reading { echo, internal: @references.fresh_for(tone, echo.sample) }
 }
 
 fn Taken.all_eight(self) -> Readings {

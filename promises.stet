@@ -111,18 +111,6 @@ spec fn could_give_every_echo(truth: Int) -> Bool {
   every brightness.of(echo, internal) returned _ { brightness.could_give(truth, echo, internal) }
 }
 
-// The internal sample is this tone's, whether it was kept or is new, and is fresh for the echo.
-spec fn is_reference_for(tone: Tone, echo: Sample, internal: Sample, kept: Reference?) -> Bool {
-  (kept == internal or Instrument.shoot(tone, :internal) returned :sample(internal))
-    and not are_far_apart(echo, internal)
-}
-
-spec fn are_far_apart(echo: Sample, internal: Sample) -> Bool {
-  echo.starts != internal.starts
-    or (echo.time - internal.time).abs() > 30_000
-    or (Int(echo.millidegrees) - internal.millidegrees).abs() > 500
-}
-
 // An echo was weak with only one more step of attenuation than had saturated the detector.
 spec fn has_flickered() -> Bool {
   last Instrument.shoot(tone, beam) returned :sample(weak)
@@ -163,35 +151,8 @@ spec fn needs_reference(tone: Tone, kept: Reference?) -> Bool {
     and if kept is some(internal) { are_far_apart(echo, internal) }
 }
 
-// Each usable reference that was taken is kept, until another is taken at its tone.
-spec fn keeps_new_references(references: [Reference?; slot_count]) -> Bool {
-  after Instrument.shoot(tone, beam) returned answer {
-    if beam is :internal and answer is :sample(internal) and 256 <= internal.strength < 4_095 {
-      references[Int(tone)] == internal
-        or any Instrument.shoot(later_tone, later_beam) returned :sample(later) {
-          later_tone == tone and later_beam is :internal and 256 <= later.strength < 4_095
-        }
-    }
-  }
-}
-
-// The samples were taken at this tone, with that attenuation, and are fit to use together.
-spec fn is_reading_of(tone: Tone, reading: Reading, kept: Reference?) -> Bool {
-  Instrument.shoot(tone, :outside(reading.echo.attenuation)) returned :sample(reading.echo.sample)
-    and reading.echo.sample.strength < 4_095
-    and 256 <= reading.internal.strength < 4_095
-    and is_reference_for(tone, reading.echo.sample, reading.internal, kept)
-}
-
 spec fn is_unread(tone: Tone) -> Bool {
   every Instrument.shoot(shot, _) returned _ { shot != tone }
-}
-
-spec fn are_kept_or_new(now: [Reference?; slot_count], kept: [Reference?; slot_count]) -> Bool {
-  every tone: Tone {
-    now[Int(tone)] == kept[Int(tone)]
-      or now[Int(tone)] is some(new) and Instrument.shoot(tone, :internal) returned :sample(new)
-  }
 }
 
 spec fn is_instrument_to_blame() -> Bool {

@@ -11,10 +11,13 @@ import ./accuracy { max_error }
 import ./attenuator { Attenuator, good_strength, is_better_setting }
 import ./brightness { Brightness, Seen }
 import ./instrument { Instrument, Sample, Tone }
+import ./laser
 import ./observation
 import ./placing
-import ./reading { Reading, Readings }
+import ./reading { Reading, Readings, is_reading_of }
 import ./reference { Reference }
+import ./references { References, are_far_apart, are_kept_or_new, are_others_untouched }
+import ./references { is_reference_for, keeps_new_references }
 import ./refusal
 import ./unwrap { Position, Window, Windows, has_candidate, slot_count }
 import ./verdict
@@ -33,10 +36,10 @@ pub data Range { nearest: Millimeters = 0, farthest: Millimeters = max_range }
   where nearest <= farthest
 
 // What's kept between measurements to save shots. It belongs to one instrument.
-pub type Rangefinder { attenuator: Attenuator, references: [Reference?; slot_count] }
+pub type Rangefinder { attenuator: Attenuator, references: References }
 
 pub fn Rangefinder.new() -> Rangefinder {
-  Rangefinder { attenuator: Attenuator(), references: [none; slot_count] }
+  Rangefinder { attenuator: Attenuator(), references: References() }
 }
 
 // Returns the distance to the surface in the beam, or fails with the reason for giving none.
@@ -77,7 +80,7 @@ pub fn Rangefinder.measure(edit self, range: Range = Range {}) -> Millimeters fa
   claim before brightness.of(echo, internal) {
     last Attenuator.catch_echo(_, tone) returned caught
       and caught == echo
-      and is_reference_for(tone, echo.sample, internal, old @references[Int(tone)])
+      and is_reference_for(tone, echo.sample, internal, old @references.kept(tone))
   }
 
   // **1.2 MHz is read again** if the distance took more than the main tones, and only then.
@@ -87,7 +90,7 @@ pub fn Rangefinder.measure(edit self, range: Range = Range {}) -> Millimeters fa
     tone == :mhz_1
       and has_read_extra_tone()
       and not Rangefinder.has_changed called
-      and is_reading_of(:mhz_1, first, old @references[Int(Tone.mhz_1)])
+      and is_reading_of(:mhz_1, first, old @references.kept(:mhz_1))
   }
 
   // **A refusal** gives a true reason, and only the range can refuse a confirmed distance.
@@ -118,7 +121,7 @@ pub fn Rangefinder.measure(edit self, range: Range = Range {}) -> Millimeters fa
     // `has_changed` accounts for its own shots.
     verdict.judge returned :settled(_) or match beam {
       :outside(setting) => is_between_tones() or is_better_setting(tone, setting)
-      :internal => needs_reference(tone, old @references[Int(tone)])
+      :internal => needs_reference(tone, old @references.kept(tone))
     }
   }
 
@@ -146,20 +149,20 @@ pub fn Rangefinder.measure(edit self, range: Range = Range {}) -> Millimeters fa
   }
 
   claim before reference.window(tone, _, internal) {
-    old @references[Int(tone)] == internal
+    old @references.kept(tone) == internal
       or Instrument.shoot(tone, :internal) returned :sample(internal)
   }
 
   claim every tone: Tone {
-    @references[Int(tone)] == old @references[Int(tone)]
-      or @references[Int(tone)] is some(kept)
+    @references.kept(tone) == old @references.kept(tone)
+      or @references.kept(tone) is some(kept)
         and Instrument.shoot(tone, :internal) returned :sample(kept)
   }
 
   // Each usable reference is kept, so that the next measurement needn't take it again. No other is.
   claim keeps_new_references(@references)
   claim every tone: Tone {
-    if @references[Int(tone)] is some(kept) { 256 <= kept.strength < 4_095 }
+    if @references.kept(tone) is some(kept) { 256 <= kept.strength < 4_095 }
   }
 
   @take_round(range).distance
@@ -171,9 +174,7 @@ type Round { distance: Millimeters, is_weak: Bool }
 fn Rangefinder.take_round(edit self, range: Range) -> Round fails Refusal {
   claim if succeeds { result.is_weak == not are_all_strong() }
 
-  _laser = Laser {}
-  if Instrument.laser_on() is :fault { fail :instrument_fault }
-
+  _laser = laser.turn_on()
   var taken = Taken {}
   distance = range.check(@find_distance(edit taken))
   Round { distance, is_weak: taken.has_weak_sample() }
@@ -184,11 +185,6 @@ fn Range.check(self, distance: Position) -> Millimeters fails Refusal {
   if distance > @farthest { fail :too_far }
   distance
 }
-
-// Turns the laser off when it's dropped. After a panic, that only happens if the panic ends just an
-// isolated task, and the instrument's provider is outside that task. Nothing turns it off if a
-// panic or a signal ends the program.
-unique type Laser {} cleanup Instrument.laser_off()
 
 // The samples behind each tone that has been read, even if they led to a refusal.
 type Taken {
@@ -356,9 +352,7 @@ fn Rangefinder.read(edit self, tone: Tone, edit seen: Seen, edit taken: Taken) -
   claim every Instrument.shoot(shot, _) returned _ { shot == tone }
   claim if succeeds { reference.window(tone) returned _ }
   claim keeps_new_references(@references)
-  claim every other: Tone {
-    other == tone or @references[Int(other)] == old @references[Int(other)]
-  }
+  claim are_others_untouched(tone, @references, old @references)
 
   claim if fails reason { reason == :leaf_in_beam or is_true_reason(reason) }
   claim if fails :leaf_in_beam and not has_flickered() {
@@ -373,7 +367,7 @@ fn Rangefinder.read(edit self, tone: Tone, edit seen: Seen, edit taken: Taken) -
   if is_faint and seen.possible == brightness.unknown { fail :too_faint }
 
   // A later echo may be faint because a leaf's cancels it, so that's looked for first.
-  internal = @fresh_reference(tone, echo.sample)
+  internal = @references.fresh_for(tone, echo.sample)
   taken.readings[Int(tone)] = Reading { echo, internal }
   possible = brightness.of(echo, internal)
   seen.possible = seen.possible.overlap(possible) else {
@@ -393,9 +387,7 @@ fn Rangefinder.read(edit self, tone: Tone, edit seen: Seen, edit taken: Taken) -
 fn Rangefinder.has_changed(edit self, tone: Tone, first: Reading) -> Bool fails Refusal {
   claim every Instrument.shoot(shot, _) returned _ { shot == tone }
   claim keeps_new_references(@references) and are_kept_or_new(@references, old @references)
-  claim every other: Tone {
-    other == tone or @references[Int(other)] == old @references[Int(other)]
-  }
+  claim are_others_untouched(tone, @references, old @references)
 
   claim if fails reason {
     reason is :too_bright | :bad_reference | :drifting | :instrument_fault
@@ -405,7 +397,7 @@ fn Rangefinder.has_changed(edit self, tone: Tone, first: Reading) -> Bool fails 
   // It has changed if it now saturates, or differs from a new reading with a fresh reference.
   claim before attenuator.catch_again(caught, echo) { caught == tone and echo == first.echo }
   claim before observation.differ(compared, one, other) {
-    compared == tone and one == first and is_reading_of(tone, other, old @references[Int(tone)])
+    compared == tone and one == first and is_reading_of(tone, other, old @references.kept(tone))
   }
 
   claim if succeeds {
@@ -418,20 +410,13 @@ fn Rangefinder.has_changed(edit self, tone: Tone, first: Reading) -> Bool fails 
     if attenuator.catch_again returned _ {
       beam == :internal
         and last attenuator.catch_again(_, _) returned some(echo)
-        and if old @references[Int(tone)] is some(kept) { are_far_apart(echo.sample, kept) }
+        and if old @references.kept(tone) is some(kept) { are_far_apart(echo.sample, kept) }
     }
   }
 
   echo = attenuator.catch_again(tone, first.echo) else return true
-  observation.differ(tone, first, Reading { echo, internal: @fresh_reference(tone, echo.sample) })
-}
-
-fn Rangefinder.fresh_reference(edit self, tone: Tone, echo: Sample) -> Reference fails Refusal {
-  if @references[Int(tone)] is some(kept) and reference.is_fresh(kept, echo) { return kept }
-
-  :sample(sample) = Instrument.shoot(tone, :internal) else fail :instrument_fault
-  if not reference.is_good_reference(sample) { fail :bad_reference }
-  @references[Int(tone)] = sample
-  if not reference.is_fresh(sample, echo) { fail :drifting }
-  sample
+  observation.differ(tone, first, Reading {
+    echo,
+    internal: @references.fresh_for(tone, echo.sample),
+  })
 }

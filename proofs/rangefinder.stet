@@ -36,9 +36,11 @@ spec fn holds_the_brightness(seen: Brightness) -> Bool {
   }
 }
 
-spec fn are_real_readings(taken: Taken, kept: [Reference?; slot_count]) -> Bool {
+spec fn are_real_readings(taken: Taken, earlier: References) -> Bool {
   every tone: Tone {
-    if taken.readings[Int(tone)] is some(reading) { is_reading_of(tone, reading, kept[Int(tone)]) }
+    if taken.readings[Int(tone)] is some(reading) {
+      is_reading_of(tone, reading, earlier.kept(tone))
+    }
   }
 }
 
