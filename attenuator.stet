@@ -1,7 +1,7 @@
 // Sets the attenuation so that an echo is strong, but doesn't saturate the detector.
 
 import ./instrument { Attenuation, Instrument, Sample, Tone }
-import ./instrument { full_scale, max_attenuation, max_gain_error, max_noise }
+import ./instrument { full_scale, max_attenuation, max_noise }
 import ./refusal { Refusal }
 
 // An echo this strong isn't worth another shot.
@@ -27,6 +27,12 @@ pub spec fn is_better_setting(tone: Tone, setting: Int) -> Bool {
     and beam is :outside(last_setting)
     and (echo.strength >= 4_095 or echo.strength < 512 and setting < last_setting)
     and saturated_only_below(tone, setting)
+}
+
+pub spec fn has_run_out_of_attenuation() -> Bool {
+  last Instrument.shoot(_, beam) returned :sample(echo)
+    and beam == :outside(15)
+    and echo.strength >= 4_095
 }
 
 spec fn saturated_only_below(tone: Tone, limit: Int) -> Bool {
@@ -91,70 +97,6 @@ pub fn Attenuator.catch_echo(edit self, tone: Tone) -> Echo fails Refusal {
     // A steady echo can't be weak one step after it saturated, so something moved in the beam.
     if @setting == attenuation { fail :leaf_in_beam }
   }
-}
-
-// Catches a tone's echo again at the attenuation that it had, or returns none if it has grown so
-// bright that it saturates.
-pub fn catch_again(tone: Tone, first: Echo) -> Echo? fails Refusal {
-  claim if succeeds and result is some(echo) {
-    last Instrument.shoot(shot, beam) returned :sample(sample)
-      and shot == tone
-      and beam == :outside(echo.attenuation)
-      and sample == echo.sample
-      and sample.strength < 4_095
-  }
-
-  // A still scene is never taken to have grown brighter.
-  claim if succeeds and result is none {
-    last Instrument.shoot(shot, beam) returned :sample(sample)
-      and shot == tone
-      and beam is :outside(setting)
-      and sample.strength >= 4_095
-      and not could_saturate(first, setting)
-  }
-
-  claim before Instrument.shoot(shot, beam) {
-    shot == tone and beam is :outside(setting) and is_setting_for_repeat(first, setting)
-  }
-
-  if catch_unsaturated(tone, first.attenuation) is some(echo) { return echo }
-  if not is_nearly_saturated(first.sample.strength) { return none }
-
-  // Noise and gain alone may have done that, which only one more step can tell.
-  if first.attenuation == max_attenuation { fail :too_bright }
-  catch_unsaturated(tone, first.attenuation + 1)
-}
-
-// The light behind the first echo could saturate the detector at this setting, with 10 of noise on
-// each sample and a gain from 99% to 101%.
-spec fn could_saturate(first: Echo, setting: Attenuation) -> Bool {
-  most_light = ((Int(first.sample.strength) + 10) * 101) << first.attenuation
-  most_light >= ((4_095 - 10) * 99) << setting
-}
-
-// The first shot is at the echo's own setting. A second is one step higher, and only follows one
-// that noise and gain alone could have saturated.
-spec fn is_setting_for_repeat(first: Echo, setting: Int) -> Bool {
-  if Instrument.shoot never called {
-    setting == first.attenuation
-  } else {
-    setting == first.attenuation + 1
-      and last Instrument.shoot(_, beam) returned :sample(sample)
-      and beam == :outside(first.attenuation)
-      and sample.strength >= 4_095
-      and could_saturate(first, first.attenuation)
-  }
-}
-
-fn catch_unsaturated(tone: Tone, attenuation: Attenuation) -> Echo? fails Refusal {
-  :sample(sample) = Instrument.shoot(tone, :outside(attenuation)) else fail :instrument_fault
-  if sample.is_saturated() { none } else { Echo { sample, attenuation } }
-}
-
-// Says whether noise and gain alone could saturate the next sample of an echo this strong.
-fn is_nearly_saturated(strength: u16) -> Bool {
-  (Int(strength) + max_noise) * (100 + max_gain_error)
-    >= (full_scale - max_noise) * (100 - max_gain_error)
 }
 
 // Returns how many times an echo could double without passing the best strength.

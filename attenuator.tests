@@ -55,31 +55,3 @@ test "a flickering echo is put down to a leaf" with Instrument = Flicker {} {
   expect attenuator.catch_echo(:mhz_1) fails :leaf_in_beam
   expect Instrument.shots <= 32
 }
-
-// Catches an echo again, when its unattenuated strength has become about `light`. Returns the
-// attenuation of the echo that was caught, and the shots taken.
-fn catch_light_again(strength: u16, attenuation: Attenuation, light: F64) -> (Attenuation?, Int) {
-  first = Echo { sample: Sample { lag: 0, strength, time: 0, millidegrees: 0 }, attenuation }
-  var simulator = Simulator([glowing(10_000, light)])
-  echo = with Instrument = edit simulator {
-    _ = Instrument.laser_on()
-    catch_again(:mhz_1, first)
-  }
-
-  (echo?.attenuation, simulator.shots)
-}
-
-test "an echo is caught again at the attenuation that it had, however faint it has become" {
-  expect catch_light_again(1_000, 3, each(0.0, 800.0, 8_000.0, 32_000.0)) == (3, 1)
-}
-
-test "an echo that now saturates isn't caught again" {
-  expect catch_light_again(each(u16(1_000), 3_994), 3, 33_000.0) == (none, 1)
-}
-
-test "an echo that noise and gain alone could have saturated is caught again a step higher" {
-  strength = each(u16(3_995), 4_094)
-  expect catch_light_again(strength, 3, 33_000.0) == (4, 2)
-  expect catch_light_again(strength, 3, 66_000.0) == (none, 2)
-  expect catch_light_again(strength, 15, 1.4e8) fails :too_bright
-}

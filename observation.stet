@@ -12,15 +12,15 @@ import ./wave { Wave }
 // the echo that was measured has no lag.
 pub type Observation {
   pub readonly radians_per_mm: F64,
-  lag: F64,
-  brightness: F64,
+  pub readonly lag: F64,
+  pub readonly brightness: F64,
   // The echo's noise is a fixed brightness, and the reference's is a fraction of any wave's.
-  echo_noise: F64,
-  reference_noise: F64,
+  pub readonly echo_noise: F64,
+  pub readonly reference_noise: F64,
 }
 
-const least_gain = 1.0 - F64(max_gain_error) / 100.0
-const most_gain = 1.0 + F64(max_gain_error) / 100.0
+pub const least_gain = 1.0 - F64(max_gain_error) / 100.0
+pub const most_gain = 1.0 + F64(max_gain_error) / 100.0
 
 // `max_drift` is an untyped division, which Stet won't convert to a float in case its remainder was
 // wanted. Giving it a type where it's declared would break importers that use it as a u16.
@@ -87,29 +87,8 @@ pub fn Observation.reach(self, direction: Wave) -> F64 {
   max(reach / least_gain, reach / most_gain)
 }
 
-// Says whether no one wave could have given both of these readings of a tone.
-pub fn differ(tone: Tone, first: Reading, second: Reading) -> Bool {
-  (one, other) = (Observation(tone, first), Observation(tone, second))
-
-  // Each reading's drift and gain bring the two as near as they can, and noise has to do the rest.
-  lag = drift_toward_echo(drift_toward_echo(Wave.at(other.lag - one.lag)))
-  drifted = lag * other.brightness
-  most_ratio = most_gain / least_gain
-  length = min(max(drifted.x, one.brightness / most_ratio), one.brightness * most_ratio)
-  error = (drifted - Wave { x: length, y: 0.0 }).length()
-
-  // A reference that corrects both echoes moves them alike, so its noise explains nothing.
-  var noise = one.echo_noise * most_ratio + other.echo_noise
-  if first.internal != second.internal {
-    noise += other.reference_noise * (one.brightness + one.echo_noise) * most_ratio
-    noise += one.reference_noise * (other.brightness + other.echo_noise)
-  }
-
-  // The floats' rounding mustn't count against readings that are exactly at the limits.
-  error > noise * (1.0 + 1e-9)
-}
-
-fn drift_toward_echo(direction: Wave) -> Wave {
+// Turns a wave of length 1 as near to having no lag as one sample's drift can.
+pub fn drift_toward_echo(direction: Wave) -> Wave {
   if direction.x >= drift.x { return Wave { x: 1.0, y: 0.0 } }
   if direction.y > 0.0 { direction.turned_back(drift) } else { direction.turned(drift) }
 }

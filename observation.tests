@@ -1,6 +1,5 @@
 import random
 import ./attenuator { Echo }
-import ./harsh { Harsh, Light, any_internal, any_pair }
 import ./instrument { Attenuation, Sample }
 
 type Strength = u16 where it < 4_095
@@ -75,65 +74,4 @@ test "two echoes that cancel fit an echo of no strength" {
   expect observe(0, 0, 3_000).misfit(Wave { x: 0.0, y: 0.0 }) is none
   expect observe(10, 0, 3_000).misfit(Wave { x: 0.0, y: 0.0 }) is none
   expect observe(11, 0, 3_000).misfit(Wave { x: 0.0, y: 0.0 }) is not none
-}
-
-// The reference is another sample than the last reading's if it was taken at another time.
-fn reading(strength: u16, lag: u16 = 0, internal: Internal = 1_000, time: Size = 0) -> Reading {
-  sample = Sample { lag, strength, time, millidegrees: 0 }
-  Reading {
-    echo: Echo { sample, attenuation: 0 },
-    internal: Sample { ..sample, lag: 0, strength: internal },
-  }
-}
-
-test "two readings' strengths may differ by their gain and noise, and no more" {
-  (weaker, stronger) = each((u16(980), u16(1_020)), (89, 111), (0, 20))
-  expect not differ(:mhz_1, reading(weaker), reading(stronger))
-  expect not differ(:mhz_1, reading(stronger), reading(weaker))
-  expect differ(:mhz_1, reading(weaker), reading(stronger + 1))
-  expect differ(:mhz_1, reading(stronger + 1), reading(weaker))
-}
-
-// Each may drift by 163 steps, and noise turns it by 104 at a strength of 1,000, or 2,100 at 50.
-test "two readings' lags may differ by their drift and noise, however faint they are" {
-  (strength, within, beyond) = each((u16(1_000), u16(534), u16(540)), (50, 4_520, 4_620))
-  start = each(u16(0), 65_300)
-  (early, late) = (reading(strength, start), reading(strength, start +% beyond))
-  expect not differ(:mhz_246, early, reading(strength, start +% within))
-  expect differ(:mhz_246, early, late) and differ(:mhz_246, late, early)
-}
-
-test "the same noise can't explain both a strength and a lag" {
-  expect not differ(:mhz_1, reading(980), reading(1_019, lag: 326))
-  expect not differ(:mhz_1, reading(1_000), reading(1_000, lag: 520))
-  expect differ(:mhz_1, reading(980), reading(1_019, lag: 520))
-}
-
-test "an echo that's lost in the noise may have any lag" (lag: u16) {
-  expect not differ(:mhz_1, reading(10), reading(10, lag))
-}
-
-test "a reference's noise only counts if the two readings have different references" {
-  first = reading(2_000, internal: 256)
-  expect differ(:mhz_1, first, reading(2_200, internal: 256))
-  expect not differ(:mhz_1, first, reading(2_200, internal: 256, time: 1))
-  expect differ(:mhz_1, first, reading(2_240, internal: 256, time: 1))
-}
-
-test "no two readings of a still scene differ, at the limits of noise, drift and gain" (seed: u32) {
-  var rng = random.new(seed)
-  for _ in 0..20 {
-    scene = if rng.chance(0.5) { any_pair(edit rng) } else { [Light(0.0, 200.0 * rng.float())] }
-    var device = Harsh {
-      scene,
-      internal: any_internal(edit rng),
-      rng: random.new(rng.below(1 << 32)),
-    }
-
-    (first, second) = (device.read_all(), device.read_all())
-    for slot, tone in Tone.all {
-      expect not differ(tone, first[slot], second[slot])
-      expect not differ(tone, first[slot], Reading { ..first[slot], echo: second[slot].echo })
-    }
-  }
 }

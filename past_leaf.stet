@@ -33,7 +33,7 @@ pub fn Rangefinder.measure_past_leaf(edit self, range: Range = Range {}) -> Sigh
   // applies to the target.
   claim every placing.place(_) returned placed {
     match placed {
-      :both(_, _) if Rangefinder.has_changed returned true => fails :leaf_in_beam
+      :both(_, _) if rereading.has_changed returned true => fails :leaf_in_beam
       :both(_, target) | :brighter(target) if target < range.nearest => fails :too_near
       :both(_, target) | :brighter(target) if target > range.farthest => fails :too_far
       :both(nearer, farther) =>
@@ -66,24 +66,24 @@ pub fn Rangefinder.measure_past_leaf(edit self, range: Range = Range {}) -> Sigh
 
   // **1.2 MHz and then 246 MHz** are read again first, and compared with those same readings.
   claim before placing.place(readings) {
-    (Rangefinder.has_changed returned true
-        or Rangefinder.has_changed(tone: :mhz_1) returned false
-          and Rangefinder.has_changed(tone: :mhz_246) returned false)
-      and every Rangefinder.has_changed(_, tone, first) returned _ { first == readings[Int(tone)] }
+    (rereading.has_changed returned true
+        or rereading.has_changed(tone: :mhz_1) returned false
+          and rereading.has_changed(tone: :mhz_246) returned false)
+      and every rereading.has_changed(tone, first) returned _ { first == readings[Int(tone)] }
   }
 
-  claim before Rangefinder.has_changed(_, tone, _) {
-    not Rangefinder.has_changed(tone: tone) called
-      and (tone == :mhz_1 or tone == :mhz_246 and Rangefinder.has_changed returned false)
+  claim before rereading.has_changed(tone, _) {
+    not rereading.has_changed(tone: tone) called
+      and (tone == :mhz_1 or tone == :mhz_246 and rereading.has_changed returned false)
   }
 
   // **No other tone** is read twice, and no shot follows a distance, a change or a refusal that no
   // pair explains.
   claim before Attenuator.catch_echo(_, tone) {
-    is_unread(tone) and not Rangefinder.has_changed called
+    is_unread(tone) and not rereading.has_changed called
   }
 
-  claim before Instrument.shoot(_, _) { not Rangefinder.has_changed returned true }
+  claim before Instrument.shoot(_, _) { not rereading.has_changed returned true }
   claim before Instrument.shoot(_, _) { not Rangefinder.find_distance returned _ }
   claim before Instrument.shoot(_, _) {
     every Rangefinder.find_distance(_, _) failed reason {
@@ -134,19 +134,14 @@ fn Rangefinder.survey(edit self) -> Survey fails Refusal {
     }
 
     readings = taken.all_eight()
-    return :unsettled(refusal, readings, has_changed: @has_pair_changed(readings))
+    return :unsettled(
+      refusal,
+      readings,
+      has_changed: rereading.has_pair_changed(readings, edit @references),
+    )
   }
 
   :settled(distance)
-}
-
-// The tone that was read first has had the longest to change, but it takes a fine one to show a
-// surface that has only moved a few centimeters.
-fn Rangefinder.has_pair_changed(edit self, readings: Readings) -> Bool fails Refusal {
-  claim keeps_new_references(@references) and are_kept_or_new(@references, old @references)
-
-  @has_changed(:mhz_1, readings[Int(Tone.mhz_1)])
-    or @has_changed(:mhz_246, readings[Int(Tone.mhz_246)])
 }
 
 // `leaf_in_beam` can also mean that an echo was weak one step after it saturated, or that a tone

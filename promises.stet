@@ -40,7 +40,7 @@ spec fn has_read_extra_tone() -> Bool {
 
 // Only the main tones were read, or else 1.2 MHz was read again and hadn't changed.
 spec fn is_confirmed() -> Bool {
-  not has_read_extra_tone() or Rangefinder.has_changed(tone: :mhz_1) returned false
+  not has_read_extra_tone() or rereading.has_changed(tone: :mhz_1) returned false
 }
 
 // They're written out, so that a change to the table of tones can't change the promise.
@@ -72,38 +72,28 @@ spec fn fits_every_echo(seen: Brightness) -> Bool {
 spec fn is_true_reason(reason: Refusal) -> Bool {
   match reason {
     :leaf_in_beam => has_flickered()
-      or Rangefinder.has_changed returned true
+      or rereading.has_changed returned true
       or every truth: Size { not could_give_every_echo(truth) }
     :too_faint => any Instrument.shoot(_, beam) returned :sample(echo) {
       beam == :outside(0) and echo.strength < 100
     }
-    :too_bright => last Instrument.shoot(_, beam) returned :sample(echo)
-      and beam == :outside(15)
-      and echo.strength >= 4_095
+    :too_bright => attenuator.has_run_out_of_attenuation()
     :too_near | :too_far => last verdict.judge(_) returned :settled(_) and is_confirmed()
     :disagreement => not could_be_settled()
     :ambiguous => last verdict.judge(windows) returned :doubtful(_)
       and every tone: Tone { windows[Int(tone)] is not none }
-    :bad_reference => last Instrument.shoot(_, beam) returned :sample(internal)
-      and beam == :internal
-      and not (256 <= internal.strength < 4_095)
-    :drifting => last Instrument.shoot(tone, beam) returned :sample(internal)
-      and beam == :internal
-      and is_stale_for_last_echo(tone, internal)
+    :bad_reference => is_new_reference_bad()
+    :drifting => is_stale_for_last_echo()
     :instrument_fault => Instrument.laser_on returned :fault or Instrument.shoot returned :fault
   }
 }
 
-spec fn is_stale_for_last_echo(tone: Tone, internal: Sample) -> Bool {
-  if attenuator.catch_again called {
-    last attenuator.catch_again(echo_tone, _) returned some(echo)
-      and echo_tone == tone
-      and are_far_apart(echo.sample, internal)
-  } else {
-    last Attenuator.catch_echo(_, echo_tone) returned echo
-      and echo_tone == tone
-      and are_far_apart(echo.sample, internal)
-  }
+spec fn is_stale_for_last_echo() -> Bool {
+  (last rereading.catch_again(tone, _) returned some(echo)
+      and is_new_reference_stale(tone, echo.sample))
+    or (rereading.catch_again never called
+      and last Attenuator.catch_echo(_, tone) returned echo
+      and is_new_reference_stale(tone, echo.sample))
 }
 
 // A lone surface of this brightness could have given them all.

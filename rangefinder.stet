@@ -12,13 +12,14 @@ import ./attenuator { Attenuator, good_strength, is_better_setting }
 import ./brightness { Brightness, Seen }
 import ./instrument { Instrument, Sample, Tone }
 import ./laser
-import ./observation
 import ./placing
 import ./reading { Reading, Readings, is_reading_of }
 import ./reference { Reference }
 import ./references { References, are_far_apart, are_kept_or_new, are_others_untouched }
-import ./references { is_reference_for, keeps_new_references }
+import ./references { is_new_reference_bad, is_new_reference_stale, is_reference_for }
+import ./references { keeps_new_references }
 import ./refusal
+import ./rereading
 import ./unwrap { Position, Window, Windows, has_candidate, slot_count }
 import ./verdict
 
@@ -85,11 +86,11 @@ pub fn Rangefinder.measure(edit self, range: Range = Range {}) -> Millimeters fa
 
   // **1.2 MHz is read again** if the distance took more than the main tones, and only then.
   claim if succeeds { is_confirmed() }
-  claim if Rangefinder.has_changed returned true { fails :leaf_in_beam }
-  claim before Rangefinder.has_changed(_, tone, first) {
+  claim if rereading.has_changed returned true { fails :leaf_in_beam }
+  claim before rereading.has_changed(tone, first) {
     tone == :mhz_1
       and has_read_extra_tone()
-      and not Rangefinder.has_changed called
+      and not rereading.has_changed called
       and is_reading_of(:mhz_1, first, old @references.kept(:mhz_1))
   }
 
@@ -110,7 +111,7 @@ pub fn Rangefinder.measure(edit self, range: Range = Range {}) -> Millimeters fa
   // **No shot** is taken once the answer is known, whether that's a distance or a refusal.
   claim before Instrument.shoot(tone, _) {
     if verdict.judge returned :settled(_) {
-      tone == :mhz_1 and has_read_extra_tone() and not Rangefinder.has_changed returned _
+      tone == :mhz_1 and has_read_extra_tone() and not rereading.has_changed returned _
     } else {
       not reference.window(tone) returned _
     }
@@ -222,14 +223,17 @@ fn Rangefinder.find_distance(edit self, edit taken: Taken) -> Position fails Ref
   claim keeps_new_references(@references) and are_kept_or_new(@references, old @references)
   claim are_real_readings(taken, old @references)
   claim if fails reason and could_be_pair(reason, taken) {
-    covers_every_shot(taken) and not Rangefinder.has_changed called
+    covers_every_shot(taken) and not rereading.has_changed called
   }
 
   distance = @settle(edit taken)
 
   // Doubt may mean that another surface has taken the first one's place. If the two are equally
   // bright, tones from before and after can still agree on a distance where neither is.
-  if taken.has_extra_tone() and @has_changed(:mhz_1, taken.reading(:mhz_1)) { fail :leaf_in_beam }
+  if taken.has_extra_tone()
+      and rereading.has_changed(:mhz_1, taken.reading(:mhz_1), edit @references) {
+    fail :leaf_in_beam
+  }
 
   distance
 }
@@ -381,42 +385,4 @@ fn Rangefinder.read(edit self, tone: Tone, edit seen: Seen, edit taken: Taken) -
   if min(echo.sample.strength, internal.strength) < good_strength { seen.has_weak_sample = true }
   if is_faint { fail :too_faint }
   reference.window(tone, echo.sample, internal)
-}
-
-// Reads a tone again, and says whether the scene is no longer the one that gave its first reading.
-fn Rangefinder.has_changed(edit self, tone: Tone, first: Reading) -> Bool fails Refusal {
-  claim every Instrument.shoot(shot, _) returned _ { shot == tone }
-  claim keeps_new_references(@references) and are_kept_or_new(@references, old @references)
-  claim are_others_untouched(tone, @references, old @references)
-
-  claim if fails reason {
-    reason is :too_bright | :bad_reference | :drifting | :instrument_fault
-      and is_true_reason(reason)
-  }
-
-  // It has changed if it now saturates, or differs from a new reading with a fresh reference.
-  claim before attenuator.catch_again(caught, echo) { caught == tone and echo == first.echo }
-  claim before observation.differ(compared, one, other) {
-    compared == tone and one == first and is_reading_of(tone, other, old @references.kept(tone))
-  }
-
-  claim if succeeds {
-    result == (attenuator.catch_again returned none or observation.differ returned true)
-      and (result or observation.differ returned false)
-  }
-
-  // The only other shot replaces a missing or stale reference.
-  claim before Instrument.shoot(_, beam) {
-    if attenuator.catch_again returned _ {
-      beam == :internal
-        and last attenuator.catch_again(_, _) returned some(echo)
-        and if old @references.kept(tone) is some(kept) { are_far_apart(echo.sample, kept) }
-    }
-  }
-
-  echo = attenuator.catch_again(tone, first.echo) else return true
-  observation.differ(tone, first, Reading {
-    echo,
-    internal: @references.fresh_for(tone, echo.sample),
-  })
 }

@@ -38,6 +38,21 @@ pub spec fn are_far_apart(echo: Sample, internal: Sample) -> Bool {
     or (Int(echo.millidegrees) - internal.millidegrees).abs() > 500
 }
 
+// The last shot was a reference, and it was saturated or too faint.
+pub spec fn is_new_reference_bad() -> Bool {
+  last Instrument.shoot(_, beam) returned :sample(internal)
+    and beam == :internal
+    and not (256 <= internal.strength < 4_095)
+}
+
+// The last shot was this tone's reference, and it was already stale for the echo.
+pub spec fn is_new_reference_stale(tone: Tone, echo: Sample) -> Bool {
+  last Instrument.shoot(shot, beam) returned :sample(internal)
+    and shot == tone
+    and beam == :internal
+    and are_far_apart(echo, internal)
+}
+
 // Each usable reference that was taken is kept, until another is taken at its tone.
 pub spec fn keeps_new_references(now: References) -> Bool {
   after Instrument.shoot(tone, beam) returned answer {
