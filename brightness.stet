@@ -16,24 +16,6 @@ pub data Brightness { least: Int, most: Int }
 
 pub const unknown = Brightness { least: 0, most: Int.max_value() }
 
-// What the echoes of one measurement have shown so far.
-pub data Seen {
-  // The brightness that fits them all.
-  possible: Brightness = unknown,
-  // If this is none, then the noise was unusually strong, or there's a leaf that hardly shows.
-  likely: Brightness? = unknown,
-  // In a weak echo or reference, noise can hide a leaf that's bright enough to spoil a reading.
-  has_weak_sample: Bool = false,
-  // The least and the most that the brightness could be at any one tone.
-  dimmest: Int = Int.max_value(),
-  brightest: Int = 0,
-}
-
-// Says whether the brightness could be a fifth less at one tone than at another, which takes a
-// barely usable echo. A leaf needs to hide that much to pass for a wall, at six tones or with one
-// outvoted. tests/one_leaf.tests searches for one that needs less.
-pub fn Seen.could_hide_leaf(self) -> Bool { @dimmest / 4 < @brightest / 5 }
-
 // A lone surface of this brightness could give these strengths, with 10 of noise on each and a gain
 // from 99% to 101%. The numbers are written out, so that the code's constants can't change them.
 pub spec fn could_give(truth: Int, echo: Echo, internal: Usable) -> Bool {

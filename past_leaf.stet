@@ -121,19 +121,19 @@ type Survey = settled(Position) | unsettled(Refusal, Readings, has_changed: Bool
 // Takes every shot, so the laser is off before the search for a pair begins.
 fn Rangefinder.survey(edit self) -> Survey fails Refusal {
   _laser = laser.turn_on()
-  var taken = Taken {}
-  distance = @find_distance(edit taken) catch refusal {
-    if not could_be_pair(refusal, taken) { fail refusal }
+  var measurement = Measurement()
+  distance = @find_distance(edit measurement) catch refusal {
+    if not could_be_pair(refusal, measurement) { fail refusal }
     for slot, tone in Tone.all {
       // This is why `all_eight` finds a reading in every slot.
-      invariant every done in 0..slot { taken.readings[done] is not none }
-      invariant are_real_readings(taken, old @references) and covers_every_shot(taken)
+      invariant every done in 0..slot { measurement.readings[done] is not none }
+      invariant are_real_readings(measurement, old @references) and covers_every_shot(measurement)
       invariant keeps_new_references(@references) and are_kept_or_new(@references, old @references)
 
-      if taken.readings[slot] is none { taken.readings[slot] = @read_any_echo(tone) }
+      if not measurement.has_read(tone) { measurement.add(tone, @read_any_echo(tone)) }
     }
 
-    readings = taken.all_eight()
+    readings = measurement.all_eight()
     return :unsettled(
       refusal,
       readings,
@@ -146,8 +146,8 @@ fn Rangefinder.survey(edit self) -> Survey fails Refusal {
 
 // `leaf_in_beam` can also mean that an echo was weak one step after it saturated, or that a tone
 // had changed. No pair that holds still could cause either.
-fn could_be_pair(refusal: Refusal, taken: Taken) -> Bool {
-  refusal is :disagreement | :ambiguous or refusal is :leaf_in_beam and taken.is_uneven
+fn could_be_pair(refusal: Refusal, measurement: Measurement) -> Bool {
+  refusal is :disagreement | :ambiguous or measurement.is_uneven()
 }
 
 // Reads a tone however faint its echo is, since two echoes can cancel.
@@ -159,17 +159,4 @@ fn Rangefinder.read_any_echo(edit self, tone: Tone) -> Reading fails Refusal {
 
   echo = @attenuator.catch_echo(tone)
   Reading { echo, internal: @references.fresh_for(tone, echo.sample) }
-}
-
-fn Taken.all_eight(self) -> Readings {
-  proved require every slot in 0..slot_count { @readings[slot] is not none }
-  claim every slot in 0..slot_count { @readings[slot] == result[slot] }
-  claim never panics
-
-  var readings = [@readings[0] else panic("every tone has been read"); slot_count]
-  for slot in 1..slot_count {
-    readings[slot] = @readings[slot] else panic("every tone has been read")
-  }
-
-  readings
 }

@@ -43,9 +43,6 @@ spec fn is_confirmed() -> Bool {
   not has_read_extra_tone() or rereading.has_changed(tone: :mhz_1) returned false
 }
 
-// They're written out, so that a change to the table of tones can't change the promise.
-spec fn is_main(tone: Tone) -> Bool { tone is :mhz_1 | :mhz_10 | :mhz_84 | :mhz_246 | :mhz_678 }
-
 // The distance was settled by at least five accepted readings, or six if any reading was weak.
 spec fn has_accepted_enough() -> Bool {
   last verdict.judge(_) returned :settled(fix)

@@ -8,10 +8,11 @@ pub module
 part past_leaf, series, promises, proofs/rangefinder
 
 import ./accuracy { max_error }
-import ./attenuator { Attenuator, good_strength, is_better_setting }
-import ./brightness { Brightness, Seen }
+import ./attenuator { Attenuator, is_better_setting }
+import ./brightness { Brightness }
 import ./instrument { Instrument, Sample, Tone }
 import ./laser
+import ./measurement { Measurement }
 import ./placing
 import ./reading { Reading, Readings, is_reading_of }
 import ./reference { Reference }
@@ -20,7 +21,8 @@ import ./references { is_new_reference_bad, is_new_reference_stale, is_reference
 import ./references { keeps_new_references }
 import ./refusal
 import ./rereading
-import ./unwrap { Position, Window, Windows, has_candidate, slot_count }
+import ./tones { is_main }
+import ./unwrap { Position, Windows, slot_count }
 import ./verdict
 
 // This covers the whole driver, whose explicit panics are proved never to happen.
@@ -176,9 +178,9 @@ fn Rangefinder.take_round(edit self, range: Range) -> Round fails Refusal {
   claim if succeeds { result.is_weak == not are_all_strong() }
 
   _laser = laser.turn_on()
-  var taken = Taken {}
-  distance = range.check(@find_distance(edit taken))
-  Round { distance, is_weak: taken.has_weak_sample() }
+  var measurement = Measurement()
+  distance = range.check(@find_distance(edit measurement))
+  Round { distance, is_weak: measurement.has_weak_reading }
 }
 
 fn Range.check(self, distance: Position) -> Millimeters fails Refusal {
@@ -187,69 +189,38 @@ fn Range.check(self, distance: Position) -> Millimeters fails Refusal {
   distance
 }
 
-// The samples behind each tone that has been read, even if they led to a refusal.
-type Taken {
-  readings: [Reading?; slot_count] = [none; slot_count],
-  // No lone surface could have given their strengths.
-  is_uneven: Bool = false,
-}
-
-fn Taken.has_weak_sample(self) -> Bool {
-  @readings.any(slot => {
-    slot is some(reading)
-      and min(reading.echo.sample.strength, reading.internal.strength) < good_strength
-  })
-}
-
-fn Taken.reading(self, tone: Tone) -> Reading {
-  proved require @readings[Int(tone)] is not none
-  claim never panics
-
-  @readings[Int(tone)] else panic("the tone has been read")
-}
-
-fn Taken.has_extra_tone(self) -> Bool {
-  Tone.all.any(tone => not tone.is_main and @readings[Int(tone)] is not none)
-}
-
-fn Rangefinder.find_distance(edit self, edit taken: Taken) -> Position fails Refusal {
-  proved require taken == Taken {}
+fn Rangefinder.find_distance(edit self, edit measurement: Measurement) -> Position fails Refusal {
+  proved require measurement == Measurement()
   claim if succeeds {
     is_accurate(result) and has_read_enough() and has_accepted_enough() and is_confirmed()
   }
 
-  claim if succeeds { taken.has_weak_sample() == not are_all_strong() }
+  claim if succeeds { measurement.has_weak_reading == not are_all_strong() }
   claim if fails reason { is_true_reason(reason) }
   claim keeps_new_references(@references) and are_kept_or_new(@references, old @references)
-  claim are_real_readings(taken, old @references)
-  claim if fails reason and could_be_pair(reason, taken) {
-    covers_every_shot(taken) and not rereading.has_changed called
+  claim are_real_readings(measurement, old @references)
+  claim if fails reason and could_be_pair(reason, measurement) {
+    covers_every_shot(measurement) and not rereading.has_changed called
   }
 
-  distance = @settle(edit taken)
+  distance = @settle(edit measurement)
 
-  // Doubt may mean that another surface has taken the first one's place. If the two are equally
-  // bright, tones from before and after can still agree on a distance where neither is.
-  if taken.has_extra_tone()
-      and rereading.has_changed(:mhz_1, taken.reading(:mhz_1), edit @references) {
-    fail :leaf_in_beam
-  }
-
+  if rereading.has_surface_changed(measurement, edit @references) { fail :leaf_in_beam }
   distance
 }
 
 // Reads tones until they leave no doubt about the distance.
-fn Rangefinder.settle(edit self, edit taken: Taken) -> Position fails Refusal {
-  proved require taken == Taken {}
+fn Rangefinder.settle(edit self, edit measurement: Measurement) -> Position fails Refusal {
+  proved require measurement == Measurement()
   claim if succeeds {
     is_accurate(result) and has_read_enough() and has_accepted_enough()
   }
 
   claim if succeeds {
-    not taken.is_uneven
-      and taken.readings[Int(Tone.mhz_1)] is not none
-      and taken.has_extra_tone() == has_read_extra_tone()
-      and taken.has_weak_sample() != are_all_strong()
+    not measurement.is_uneven()
+      and measurement.has_read(:mhz_1)
+      and measurement.has_extra_tone() == has_read_extra_tone()
+      and measurement.has_weak_reading != are_all_strong()
   }
 
   claim if succeeds {
@@ -267,92 +238,46 @@ fn Rangefinder.settle(edit self, edit taken: Taken) -> Position fails Refusal {
   claim if succeeds { are_equally_bright() and could_be_settled() }
   claim if fails reason { is_true_reason(reason) }
   claim keeps_new_references(@references) and are_kept_or_new(@references, old @references)
-  claim are_real_readings(taken, old @references)
-  claim if fails reason and could_be_pair(reason, taken) { covers_every_shot(taken) }
+  claim are_real_readings(measurement, old @references)
+  claim if fails reason and could_be_pair(reason, measurement) { covers_every_shot(measurement) }
 
-  var windows: Windows = [none; slot_count], seen = Seen {}
+  var tone = tones.first
   loop {
-    invariant are_the_windows(windows) and fits_every_echo(seen.possible)
-    invariant hold_the_truth(windows) and holds_the_brightness(seen.possible)
+    invariant not measurement.has_read(tone) and could_be_settled()
+    invariant are_the_windows(measurement.windows) and are_the_readings(measurement)
+    invariant hold_the_truth(measurement.windows)
+    invariant measurement.has_weak_reading != are_all_strong()
+    invariant measurement.possible is some(possible)
+      and fits_every_echo(possible)
+      and holds_the_brightness(possible)
     invariant is_between_tones() and keeps_new_references(@references)
-    invariant seen.has_weak_sample or are_all_strong()
-    invariant seen.possible == brightness.unknown or reference.window called
-    invariant are_real_readings(taken, old @references) and covers_every_shot(taken)
-    invariant are_kept_or_new(@references, old @references) and not taken.is_uneven
-    invariant are_same_tones(taken, windows)
-    decreases windows.count(window => window is none)
+    invariant are_real_readings(measurement, old @references) and covers_every_shot(measurement)
+    invariant are_kept_or_new(@references, old @references)
+    decreases measurement.readings.count(reading => reading is none)
 
-    if required_tone(windows, seen) is some(tone) {
-      if verdict.is_contradictory(windows) { fail :disagreement }
-      windows[Int(tone)] = @read(tone, edit seen, edit taken)
+    @read(tone, edit measurement)
+    if tones.required(measurement) is some(next) {
+      if verdict.is_contradictory(measurement.windows) { fail :disagreement }
+      tone = next
       continue
     }
 
-    match verdict.judge(windows, may_outvote: not seen.could_hide_leaf()) {
+    match verdict.judge(measurement.windows, may_outvote: not measurement.could_hide_leaf()) {
       :settled(fix) => {
-        proof is_accurate_if_near_truth(fix.millimeters, windows)
-        prove not seen.has_weak_sample or reference.window(sixth_tone) returned _
+        proof is_accurate_if_near_truth(fix.millimeters, measurement.windows)
+        prove not measurement.has_weak_reading or reference.window(tones.sixth) returned _
         prove fix.accepted.count(window => window is not none)
-          >= if seen.has_weak_sample { 6 } else { 5 }
+          >= if measurement.has_weak_reading { 6 } else { 5 }
         return fix.millimeters
       }
       :contradictory => fail :disagreement
-      :doubtful(slot) => {
-        tone = nearest_unread(windows, slot) else fail :ambiguous
-        windows[Int(tone)] = @read(tone, edit seen, edit taken)
-      }
+      :doubtful(slot) => tone = tones.nearest_unread(measurement, slot) else fail :ambiguous
     }
   }
 }
 
-// Five weak readings' windows are wide enough to agree on a blend, or on a surface kilometers away.
-// This tone fills a gap between the main ones.
-const sixth_tone = Tone.mhz_27
-
-// Returns a tone that has to be read before any distance is believed. That's each main tone, and
-// then all the others if there's a hint of a leaf, since any of them may show it. With no hint, a
-// weak echo or reference still takes the sixth.
-fn required_tone(windows: Windows, seen: Seen) -> Tone? {
-  claim if result is some(tone) { windows[Int(tone)] is none }
-  claim if result is none {
-    every tone: Tone { not is_main(tone) or windows[Int(tone)] is not none }
-  }
-
-  claim if result is none and seen.has_weak_sample {
-    windows[Int(sixth_tone)] is not none
-      and (has_candidate(windows) or every tone: Tone { windows[Int(tone)] is not none })
-  }
-
-  for slot, tone in Tone.all {
-    if tone.is_main and windows[slot] is none { return tone }
-  }
-
-  may_be_leaf = seen.likely is none
-    or seen.could_hide_leaf()
-    or seen.has_weak_sample and not has_candidate(windows)
-  if may_be_leaf { return nearest_unread(windows, slot_count - 1) }
-  if seen.has_weak_sample and windows[Int(sixth_tone)] is none { sixth_tone } else { none }
-}
-
-// Returns the unread tone that can best stand in for the one in the slot. A tie goes to the finer.
-fn nearest_unread(windows: Windows, slot: verdict.Slot) -> Tone? {
-  claim if result is some(tone) { windows[Int(tone)] is none }
-  claim if result is none {
-    every tone: Tone { windows[Int(tone)] is not none }
-  }
-
-  for apart in 0..slot_count {
-    for near in [slot + apart, slot - apart] {
-      if 0 <= near < slot_count and windows[near] is none { return Tone.all[near] }
-    }
-  }
-
-  none
-}
-
-// Reads one tone, and narrows `seen` to the brightness that fits its echo too.
-fn Rangefinder.read(edit self, tone: Tone, edit seen: Seen, edit taken: Taken) -> Window
-    fails Refusal {
+// Reads one tone, and refuses an echo that's no use for a lone surface.
+fn Rangefinder.read(edit self, tone: Tone, edit measurement: Measurement) fails Refusal {
   claim every Instrument.shoot(shot, _) returned _ { shot == tone }
   claim if succeeds { reference.window(tone) returned _ }
   claim keeps_new_references(@references)
@@ -360,29 +285,19 @@ fn Rangefinder.read(edit self, tone: Tone, edit seen: Seen, edit taken: Taken) -
 
   claim if fails reason { reason == :leaf_in_beam or is_true_reason(reason) }
   claim if fails :leaf_in_beam and not has_flickered() {
-    every truth in old seen.possible.least..=old seen.possible.most {
-      not could_give_every_echo(truth)
-    }
+    measurement.is_uneven()
+      and if old measurement.possible is some(possible) {
+        every truth in possible.least..=possible.most { not could_give_every_echo(truth) }
+      }
   }
 
   // The echo comes first, so that no shot is spent on a reference if there's nothing to correct.
   echo = @attenuator.catch_echo(tone)
   is_faint = not reference.is_usable(echo.sample)
-  if is_faint and seen.possible == brightness.unknown { fail :too_faint }
+  if is_faint and measurement.is_empty() { fail :too_faint }
 
   // A later echo may be faint because a leaf's cancels it, so that's looked for first.
-  internal = @references.fresh_for(tone, echo.sample)
-  taken.readings[Int(tone)] = Reading { echo, internal }
-  possible = brightness.of(echo, internal)
-  seen.possible = seen.possible.overlap(possible) else {
-    taken.is_uneven = true
-    fail :leaf_in_beam
-  }
-
-  seen.dimmest = min(seen.dimmest, possible.least)
-  seen.brightest = max(seen.brightest, possible.most)
-  seen.likely = seen.likely?.overlap(brightness.likely(echo, internal))
-  if min(echo.sample.strength, internal.strength) < good_strength { seen.has_weak_sample = true }
+  measurement.add(tone, Reading { echo, internal: @references.fresh_for(tone, echo.sample) })
+  if measurement.is_uneven() { fail :leaf_in_beam }
   if is_faint { fail :too_faint }
-  reference.window(tone, echo.sample, internal)
 }

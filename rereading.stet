@@ -3,12 +3,23 @@
 import ./attenuator { Echo, has_run_out_of_attenuation }
 import ./instrument { Attenuation, Instrument, Tone }
 import ./instrument { full_scale, max_attenuation, max_gain_error, max_noise }
+import ./measurement { Measurement }
 import ./observation { Observation, drift_toward_echo, least_gain, most_gain }
 import ./reading { Reading, Readings, is_reading_of }
 import ./references { References, are_far_apart, are_kept_or_new, are_others_untouched }
 import ./references { is_new_reference_bad, is_new_reference_stale, keeps_new_references }
 import ./refusal { Refusal }
 import ./wave { Wave }
+
+// This follows a settled distance. Any doubt about it may mean that another surface took the first
+// one's place. If the two are equally bright, tones from before and after can still agree on a
+// distance where neither is.
+pub fn has_surface_changed(settled: Measurement, edit references: References) -> Bool
+    fails Refusal {
+  proved require settled.has_read(:mhz_1)
+
+  settled.has_extra_tone() and has_changed(:mhz_1, settled.reading(:mhz_1), edit references)
+}
 
 // The tone that was read first has had the longest to change, but it takes a fine one to show a
 // surface that has only moved a few centimeters.
@@ -20,7 +31,7 @@ pub fn has_pair_changed(readings: Readings, edit references: References) -> Bool
 }
 
 // Reads a tone again, and says whether the scene is no longer the one that gave its first reading.
-pub fn has_changed(tone: Tone, first: Reading, edit references: References) -> Bool fails Refusal {
+fn has_changed(tone: Tone, first: Reading, edit references: References) -> Bool fails Refusal {
   claim every Instrument.shoot(shot, _) returned _ { shot == tone }
   claim keeps_new_references(references) and are_kept_or_new(references, old references)
   claim are_others_untouched(tone, references, old references)

@@ -36,18 +36,26 @@ spec fn holds_the_brightness(seen: Brightness) -> Bool {
   }
 }
 
-spec fn are_real_readings(taken: Taken, earlier: References) -> Bool {
+spec fn are_real_readings(measurement: Measurement, earlier: References) -> Bool {
   every tone: Tone {
-    if taken.readings[Int(tone)] is some(reading) {
+    if measurement.readings[Int(tone)] is some(reading) {
       is_reading_of(tone, reading, earlier.kept(tone))
     }
   }
 }
 
-spec fn covers_every_shot(taken: Taken) -> Bool {
-  every Instrument.shoot(tone, _) returned _ { taken.readings[Int(tone)] is not none }
+spec fn covers_every_shot(measurement: Measurement) -> Bool {
+  every Instrument.shoot(tone, _) returned _ { measurement.readings[Int(tone)] is not none }
 }
 
-spec fn are_same_tones(taken: Taken, windows: Windows) -> Bool {
-  every slot in 0..slot_count { (taken.readings[slot] is none) == (windows[slot] is none) }
+// The measurement holds the samples behind each window so far, and no others.
+spec fn are_the_readings(measurement: Measurement) -> Bool {
+  (every reference.window(tone, echo, internal) returned _ {
+    measurement.readings[Int(tone)] is some(reading)
+      and reading.echo.sample == echo
+      and reading.internal == internal
+  })
+    and every tone: Tone {
+      not measurement.has_read(tone) or reference.window(tone) returned _
+    }
 }
