@@ -124,28 +124,31 @@ fn Rangefinder.survey(edit self) -> Survey fails Refusal {
   var measurement = Measurement()
   distance = @find_distance(edit measurement) catch refusal {
     if not could_be_pair(refusal, measurement) { fail refusal }
-    for slot, tone in Tone.all {
-      // This is why `all_eight` finds a reading in every slot.
-      invariant every done in 0..slot { measurement.readings[done] is not none }
-      invariant are_real_readings(measurement, old @references) and covers_every_shot(measurement)
-      invariant keeps_new_references(@references) and are_kept_or_new(@references, old @references)
-
-      if not measurement.has_read(tone) { measurement.add(tone, @read_any_echo(tone)) }
-    }
-
-    readings = measurement.all_eight()
-    return :unsettled(
-      refusal,
-      readings,
-      has_changed: rereading.has_pair_changed(readings, edit @references),
-    )
+    return @survey_pair(refusal, edit measurement)
   }
 
   :settled(distance)
 }
 
-// `leaf_in_beam` can also mean that an echo was weak one step after it saturated, or that a tone
-// had changed. No pair that holds still could cause either.
+// Reads the tones that are left, and then checks that the scene has held still.
+fn Rangefinder.survey_pair(edit self, refusal: Refusal, edit measurement: Measurement) -> Survey
+    fails Refusal {
+  for slot, tone in Tone.all {
+    // This is why `all_eight` finds a reading in every slot.
+    invariant every done in 0..slot { measurement.readings[done] is not none }
+    invariant are_real_readings(measurement, old @references) and covers_every_shot(measurement)
+    invariant keeps_new_references(@references) and are_kept_or_new(@references, old @references)
+
+    if not measurement.has_read(tone) { measurement.add(tone, @read_any_echo(tone)) }
+  }
+
+  readings = measurement.all_eight()
+  has_changed = rereading.has_pair_changed(readings, edit @references)
+  :unsettled(refusal, readings, has_changed)
+}
+
+// Uneven brightness is the only kind of `leaf_in_beam` that a still pair can cause. The others are
+// an echo that's weak one step after it saturated, and a tone that has changed.
 fn could_be_pair(refusal: Refusal, measurement: Measurement) -> Bool {
   refusal is :disagreement | :ambiguous or measurement.is_uneven()
 }

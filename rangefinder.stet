@@ -1,11 +1,13 @@
 // A driver for a phase-shift laser rangefinder that's used among leaves.
 //
-// Provide `instrument.Instrument`, keep one Rangefinder for it, and call `measure`,
-// `measure_past_leaf` or `measure_series`.
+// Provide `instrument.Instrument`, keep one Rangefinder for it, and call one of these:
+// - `measure`, in ordinary.stet
+// - `measure_past_leaf`, in past_leaf.stet
+// - `measure_series`, in series.stet.
 
 pub module
 
-part past_leaf, series, promises, proofs/rangefinder
+part ordinary, past_leaf, series, promises, proofs/rangefinder
 
 import ./accuracy { max_error }
 import ./attenuator { Attenuator, is_better_setting }
@@ -38,266 +40,15 @@ pub type Millimeters = Int where 0 <= it <= max_range
 pub data Range { nearest: Millimeters = 0, farthest: Millimeters = max_range }
   where nearest <= farthest
 
-// What's kept between measurements to save shots. It belongs to one instrument.
-pub type Rangefinder { attenuator: Attenuator, references: References }
-
-pub fn Rangefinder.new() -> Rangefinder {
-  Rangefinder { attenuator: Attenuator(), references: References() }
-}
-
-// Returns the distance to the surface in the beam, or fails with the reason for giving none.
-pub fn Rangefinder.measure(edit self, range: Range = Range {}) -> Millimeters fails Refusal
-    uses instrument.Instrument {
-  // **A distance** is in range, and in the only candidate that the accepted frequencies leave.
-  claim if succeeds {
-    range.nearest <= result <= range.farthest
-      and any verdict.judge(windows) returned :settled(fix) {
-        result == fix.millimeters and verdict.is_sound(fix, windows)
-      }
-  }
-
-  claim before verdict.judge(windows) { are_the_windows(windows) }
-
-  // **The truth** is within 5 mm if every reading is right, and 25 mm if any one is wrong.
-  claim if succeeds {
-    any verdict.judge(windows) returned :settled(_) { verdict.is_near_truth(result, windows) }
-  }
-
-  // The same holds from the samples on, for a surface that isn't at a whole millimeter.
-  claim if succeeds { is_accurate(result) }
-
-  // **The tones** behind a distance are the five main ones, and a sixth if any reading was weak.
-  claim if succeeds { has_read_enough() }
-
-  // That many are still accepted if one is outvoted.
-  claim if succeeds { has_accepted_enough() }
-
-  // **No two echoes** behind a distance differ in brightness by more than the noise allows.
-  claim if succeeds { are_equally_bright() }
-
-  claim before reference.window(_, sample, internal) {
-    last brightness.of(echo, internal) returned _ and echo.sample == sample
-  }
-
-  // A brightness comes from the echo as it was caught, and from a fresh reference at its own tone.
-  claim before brightness.of(echo, internal) {
-    last Attenuator.catch_echo(_, tone) returned caught
-      and caught == echo
-      and is_reference_for(tone, echo.sample, internal, old @references.kept(tone))
-  }
-
-  // **1.2 MHz is read again** if the distance took more than the main tones, and only then.
-  claim if succeeds { is_confirmed() }
-  claim if rereading.has_changed returned true { fails :leaf_in_beam }
-  claim before rereading.has_changed(tone, first) {
-    tone == :mhz_1
-      and has_read_extra_tone()
-      and not rereading.has_changed called
-      and is_reading_of(:mhz_1, first, old @references.kept(:mhz_1))
-  }
-
-  // **A refusal** gives a true reason, and only the range can refuse a confirmed distance.
-  claim if fails reason { is_true_reason(reason) }
-  claim every verdict.judge(_) returned found {
-    if found is :settled(fix) and is_confirmed() {
-      if fix.millimeters < range.nearest {
-        fails :too_near
-      } else if fix.millimeters > range.farthest {
-        fails :too_far
-      } else {
-        succeeds
-      }
-    }
-  }
-
-  // **No shot** is taken once the answer is known, whether that's a distance or a refusal.
-  claim before Instrument.shoot(tone, _) {
-    if verdict.judge returned :settled(_) {
-      tone == :mhz_1 and has_read_extra_tone() and not rereading.has_changed returned _
-    } else {
-      not reference.window(tone) returned _
-    }
-  }
-
-  claim before Instrument.shoot(_, _) { could_be_settled() }
-  claim before Instrument.shoot(tone, beam) {
-    // `has_changed` accounts for its own shots.
-    verdict.judge returned :settled(_) or match beam {
-      :outside(setting) => is_between_tones() or is_better_setting(tone, setting)
-      :internal => needs_reference(tone, old @references.kept(tone))
-    }
-  }
-
-  // **The laser** is on for every shot, and off after every answer or refusal.
-  claim before Instrument.shoot(_, _) {
-    Instrument.laser_on returned :ready and Instrument.laser_off never called
-  }
-
-  claim after Instrument.laser_on() returned _ { Instrument.laser_off called }
-  claim terminates
-
-  // **Every reading** comes from an unsaturated echo at its own tone, and a fresh reference.
-  claim before reference.window(_, echo, internal) {
-    echo.strength < 4_095
-      and 256 <= internal.strength < 4_095
-      and echo.starts == internal.starts
-      and (echo.time - internal.time).abs() <= 30_000
-      and (Int(echo.millidegrees) - internal.millidegrees).abs() <= 500
-  }
-
-  claim before reference.window(tone, echo, _) {
-    any Instrument.shoot(shot, beam) returned :sample(sample) {
-      shot == tone and beam is :outside(_) and sample == echo
-    }
-  }
-
-  claim before reference.window(tone, _, internal) {
-    old @references.kept(tone) == internal
-      or Instrument.shoot(tone, :internal) returned :sample(internal)
-  }
-
-  claim every tone: Tone {
-    @references.kept(tone) == old @references.kept(tone)
-      or @references.kept(tone) is some(kept)
-        and Instrument.shoot(tone, :internal) returned :sample(kept)
-  }
-
-  // Each usable reference is kept, so that the next measurement needn't take it again. No other is.
-  claim keeps_new_references(@references)
-  claim every tone: Tone {
-    if @references.kept(tone) is some(kept) { 256 <= kept.strength < 4_095 }
-  }
-
-  @take_round(range).distance
-}
-
-// An ordinary measurement's distance, and whether any echo or reference behind it was weak.
-type Round { distance: Millimeters, is_weak: Bool }
-
-fn Rangefinder.take_round(edit self, range: Range) -> Round fails Refusal {
-  claim if succeeds { result.is_weak == not are_all_strong() }
-
-  _laser = laser.turn_on()
-  var measurement = Measurement()
-  distance = range.check(@find_distance(edit measurement))
-  Round { distance, is_weak: measurement.has_weak_reading }
-}
-
 fn Range.check(self, distance: Position) -> Millimeters fails Refusal {
   if distance < @nearest { fail :too_near }
   if distance > @farthest { fail :too_far }
   distance
 }
 
-fn Rangefinder.find_distance(edit self, edit measurement: Measurement) -> Position fails Refusal {
-  proved require measurement == Measurement()
-  claim if succeeds {
-    is_accurate(result) and has_read_enough() and has_accepted_enough() and is_confirmed()
-  }
+// What's kept between measurements to save shots. It belongs to one instrument.
+pub type Rangefinder { attenuator: Attenuator, references: References }
 
-  claim if succeeds { measurement.has_weak_reading == not are_all_strong() }
-  claim if fails reason { is_true_reason(reason) }
-  claim keeps_new_references(@references) and are_kept_or_new(@references, old @references)
-  claim are_real_readings(measurement, old @references)
-  claim if fails reason and could_be_pair(reason, measurement) {
-    covers_every_shot(measurement) and not rereading.has_changed called
-  }
-
-  distance = @settle(edit measurement)
-
-  if rereading.has_surface_changed(measurement, edit @references) { fail :leaf_in_beam }
-  distance
-}
-
-// Reads tones until they leave no doubt about the distance.
-fn Rangefinder.settle(edit self, edit measurement: Measurement) -> Position fails Refusal {
-  proved require measurement == Measurement()
-  claim if succeeds {
-    is_accurate(result) and has_read_enough() and has_accepted_enough()
-  }
-
-  claim if succeeds {
-    not measurement.is_uneven()
-      and measurement.has_read(:mhz_1)
-      and measurement.has_extra_tone() == has_read_extra_tone()
-      and measurement.has_weak_reading != are_all_strong()
-  }
-
-  claim if succeeds {
-    any verdict.judge(windows) returned :settled(fix) {
-      result == fix.millimeters
-        and verdict.is_sound(fix, windows)
-        and verdict.is_near_truth(result, windows)
-    }
-  }
-
-  claim every verdict.judge(_) returned found {
-    if found is :settled(fix) { succeeds and result == fix.millimeters }
-  }
-
-  claim if succeeds { are_equally_bright() and could_be_settled() }
-  claim if fails reason { is_true_reason(reason) }
-  claim keeps_new_references(@references) and are_kept_or_new(@references, old @references)
-  claim are_real_readings(measurement, old @references)
-  claim if fails reason and could_be_pair(reason, measurement) { covers_every_shot(measurement) }
-
-  var tone = tones.first
-  loop {
-    invariant not measurement.has_read(tone) and could_be_settled()
-    invariant are_the_windows(measurement.windows) and are_the_readings(measurement)
-    invariant hold_the_truth(measurement.windows)
-    invariant measurement.has_weak_reading != are_all_strong()
-    invariant measurement.possible is some(possible)
-      and fits_every_echo(possible)
-      and holds_the_brightness(possible)
-    invariant is_between_tones() and keeps_new_references(@references)
-    invariant are_real_readings(measurement, old @references) and covers_every_shot(measurement)
-    invariant are_kept_or_new(@references, old @references)
-    decreases measurement.readings.count(reading => reading is none)
-
-    @read(tone, edit measurement)
-    if tones.required(measurement) is some(next) {
-      if verdict.is_contradictory(measurement.windows) { fail :disagreement }
-      tone = next
-      continue
-    }
-
-    match verdict.judge(measurement.windows, may_outvote: not measurement.could_hide_leaf()) {
-      :settled(fix) => {
-        proof is_accurate_if_near_truth(fix.millimeters, measurement.windows)
-        prove not measurement.has_weak_reading or reference.window(tones.sixth) returned _
-        prove fix.accepted.count(window => window is not none)
-          >= if measurement.has_weak_reading { 6 } else { 5 }
-        return fix.millimeters
-      }
-      :contradictory => fail :disagreement
-      :doubtful(slot) => tone = tones.nearest_unread(measurement, slot) else fail :ambiguous
-    }
-  }
-}
-
-// Reads one tone, and refuses an echo that's no use for a lone surface.
-fn Rangefinder.read(edit self, tone: Tone, edit measurement: Measurement) fails Refusal {
-  claim every Instrument.shoot(shot, _) returned _ { shot == tone }
-  claim if succeeds { reference.window(tone) returned _ }
-  claim keeps_new_references(@references)
-  claim are_others_untouched(tone, @references, old @references)
-
-  claim if fails reason { reason == :leaf_in_beam or is_true_reason(reason) }
-  claim if fails :leaf_in_beam and not has_flickered() {
-    measurement.is_uneven()
-      and if old measurement.possible is some(possible) {
-        every truth in possible.least..=possible.most { not could_give_every_echo(truth) }
-      }
-  }
-
-  // The echo comes first, so that no shot is spent on a reference if there's nothing to correct.
-  echo = @attenuator.catch_echo(tone)
-  is_faint = not reference.is_usable(echo.sample)
-  if is_faint and measurement.is_empty() { fail :too_faint }
-
-  // A later echo may be faint because a leaf's cancels it, so that's looked for first.
-  measurement.add(tone, Reading { echo, internal: @references.fresh_for(tone, echo.sample) })
-  if measurement.is_uneven() { fail :leaf_in_beam }
-  if is_faint { fail :too_faint }
+pub fn Rangefinder.new() -> Rangefinder {
+  Rangefinder { attenuator: Attenuator(), references: References() }
 }
