@@ -45,11 +45,6 @@ spec fn saturated_only_below(tone: Tone, limit: Int) -> Bool {
 
 pub fn Attenuator.catch_echo(edit self, tone: Tone) -> Echo fails Refusal {
   claim if succeeds {
-    result.sample.strength < full_scale
-      and Instrument.shoot(tone, :outside(result.attenuation)) returned :sample(result.sample)
-  }
-
-  claim if succeeds {
     last Instrument.shoot(shot, beam) returned :sample(sample)
       and shot == tone
       and beam == :outside(result.attenuation)

@@ -14,3 +14,8 @@ pub fn turn_on() -> Laser fails Refusal {
   if Instrument.laser_on() is :fault { fail :instrument_fault }
   laser
 }
+
+// This is a term for claims about one measurement.
+pub spec fn is_on() -> Bool {
+  Instrument.laser_on returned :ready and Instrument.laser_off never called
+}

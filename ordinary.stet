@@ -77,7 +77,12 @@ pub fn Rangefinder.measure(edit self, range: Range = Range {}) -> Millimeters fa
     }
   }
 
-  claim before Instrument.shoot(_, _) { could_be_settled() }
+  // Nor is one taken once two readings are wrong, and no reading is added to a settled distance.
+  claim before Instrument.shoot(_, _) { verdict.judge returned :settled(_) or could_be_settled() }
+  claim before rereading.has_changed(_, _) { could_be_settled() }
+  claim before reference.window(_, _, _) { not verdict.judge returned :settled(_) }
+
+  // Each other shot begins a tone, retries its echo or replaces its reference.
   claim before Instrument.shoot(tone, beam) {
     // `has_changed` accounts for its own shots.
     verdict.judge returned :settled(_) or match beam {
@@ -86,21 +91,11 @@ pub fn Rangefinder.measure(edit self, range: Range = Range {}) -> Millimeters fa
     }
   }
 
-  // **The laser** is on for every shot, and off after every answer or refusal.
-  claim before Instrument.shoot(_, _) {
-    Instrument.laser_on returned :ready and Instrument.laser_off never called
-  }
-
-  claim after Instrument.laser_on() returned _ { Instrument.laser_off called }
-  claim terminates
-
   // **Every reading** comes from an unsaturated echo at its own tone, and a fresh reference.
-  claim before reference.window(_, echo, internal) {
+  claim before reference.window(tone, echo, internal) {
     echo.strength < 4_095
       and 256 <= internal.strength < 4_095
-      and echo.starts == internal.starts
-      and (echo.time - internal.time).abs() <= 30_000
-      and (Int(echo.millidegrees) - internal.millidegrees).abs() <= 500
+      and is_reference_for(tone, echo, internal, old @references.kept(tone))
   }
 
   claim before reference.window(tone, echo, _) {
@@ -109,22 +104,18 @@ pub fn Rangefinder.measure(edit self, range: Range = Range {}) -> Millimeters fa
     }
   }
 
-  claim before reference.window(tone, _, internal) {
-    old @references.kept(tone) == internal
-      or Instrument.shoot(tone, :internal) returned :sample(internal)
-  }
-
-  claim every tone: Tone {
-    @references.kept(tone) == old @references.kept(tone)
-      or @references.kept(tone) is some(kept)
-        and Instrument.shoot(tone, :internal) returned :sample(kept)
-  }
-
-  // Each usable reference is kept, so that the next measurement needn't take it again. No other is.
+  // **Each usable reference** is kept, so that the next measurement needn't take it again. No other
+  // is.
   claim keeps_new_references(@references)
+  claim are_kept_or_new(@references, old @references)
   claim every tone: Tone {
     if @references.kept(tone) is some(kept) { 256 <= kept.strength < 4_095 }
   }
+
+  // **The laser** is on for every shot, and off after every answer or refusal.
+  claim before Instrument.shoot(_, _) { laser.is_on() }
+  claim after Instrument.laser_on() returned _ { Instrument.laser_off called }
+  claim terminates
 
   @take_round(range).distance
 }
@@ -133,6 +124,7 @@ pub fn Rangefinder.measure(edit self, range: Range = Range {}) -> Millimeters fa
 type Round { distance: Millimeters, is_weak: Bool }
 
 fn Rangefinder.take_round(edit self, range: Range) -> Round fails Refusal {
+  // **A round is weak** exactly if one of its readings was. The promises of a series rely on that.
   claim if succeeds { result.is_weak == not are_all_strong() }
 
   _laser = laser.turn_on()
@@ -141,18 +133,13 @@ fn Rangefinder.take_round(edit self, range: Range) -> Round fails Refusal {
   Round { distance, is_weak: measurement.has_weak_reading }
 }
 
+// Settles a distance, and checks that the scene held still if that took more than the main tones.
 fn Rangefinder.find_distance(edit self, edit measurement: Measurement) -> Position fails Refusal {
   proved require measurement == Measurement()
-  claim if succeeds {
-    is_accurate(result) and has_read_enough() and has_accepted_enough() and is_confirmed()
-  }
 
-  claim if succeeds { measurement.has_weak_reading == not are_all_strong() }
-  claim if fails reason { is_true_reason(reason) }
-  claim keeps_new_references(@references) and are_kept_or_new(@references, old @references)
-  claim are_real_readings(measurement, old @references)
+  // Proof step: what measuring past a leaf carries on from.
   claim if fails reason and could_be_pair(reason, measurement) {
-    covers_every_shot(measurement) and not rereading.has_changed called
+    covers_every_shot(measurement) and rereading.has_changed never called
   }
 
   distance = @settle(edit measurement)
@@ -163,17 +150,13 @@ fn Rangefinder.find_distance(edit self, edit measurement: Measurement) -> Positi
 // Reads tones until they leave no doubt about the distance.
 fn Rangefinder.settle(edit self, edit measurement: Measurement) -> Position fails Refusal {
   proved require measurement == Measurement()
+
+  // Proof steps: what the loop has to give the promises about a distance and a refusal.
   claim if succeeds {
     is_accurate(result) and has_read_enough() and has_accepted_enough()
   }
 
-  claim if succeeds {
-    not measurement.is_uneven()
-      and measurement.has_read(:mhz_1)
-      and measurement.has_extra_tone() == has_read_extra_tone()
-      and measurement.has_weak_reading != are_all_strong()
-  }
-
+  claim if succeeds { are_equally_bright() and could_be_settled() }
   claim if succeeds {
     any verdict.judge(windows) returned :settled(fix) {
       result == fix.millimeters
@@ -186,27 +169,41 @@ fn Rangefinder.settle(edit self, edit measurement: Measurement) -> Position fail
     if found is :settled(fix) { succeeds and result == fix.millimeters }
   }
 
-  claim if succeeds { are_equally_bright() and could_be_settled() }
   claim if fails reason { is_true_reason(reason) }
   claim keeps_new_references(@references) and are_kept_or_new(@references, old @references)
+
+  // Proof steps: what the callers may take from the measurement afterward.
   claim are_real_readings(measurement, old @references)
+  claim if succeeds {
+    not measurement.is_uneven()
+      and measurement.has_read(:mhz_1)
+      and measurement.has_extra_tone() == has_read_extra_tone()
+      and measurement.has_weak_reading != are_all_strong()
+  }
+
   claim if fails reason and could_be_pair(reason, measurement) { covers_every_shot(measurement) }
 
   var tone = tones.first
   loop {
-    invariant not measurement.has_read(tone) and could_be_settled()
-    invariant are_the_windows(measurement.windows) and are_the_readings(measurement)
-    invariant hold_the_truth(measurement.windows)
+    invariant not measurement.has_read(tone) and is_between_tones() and could_be_settled()
+    invariant are_real_readings(measurement, old @references) and covers_every_shot(measurement)
+    invariant are_the_tones_read(measurement)
+    invariant are_the_windows(measurement.windows) and hold_the_truth(measurement.windows)
     invariant measurement.has_weak_reading != are_all_strong()
     invariant measurement.possible is some(possible)
       and fits_every_echo(possible)
       and holds_the_brightness(possible)
-    invariant is_between_tones() and keeps_new_references(@references)
-    invariant are_real_readings(measurement, old @references) and covers_every_shot(measurement)
-    invariant are_kept_or_new(@references, old @references)
+    invariant keeps_new_references(@references) and are_kept_or_new(@references, old @references)
     decreases measurement.readings.count(reading => reading is none)
 
     @read(tone, edit measurement)
+    prove are_the_windows(measurement.windows)
+    prove hold_the_truth(measurement.windows)
+    prove are_the_tones_read(measurement)
+    prove could_be_settled() != verdict.are_two_wrong(measurement.windows) by {
+      prove agree_alike(measurement.windows)
+    }
+
     if tones.required(measurement) is some(next) {
       if verdict.is_contradictory(measurement.windows) { fail :disagreement }
       tone = next
@@ -216,9 +213,11 @@ fn Rangefinder.settle(edit self, edit measurement: Measurement) -> Position fail
     match verdict.judge(measurement.windows, may_outvote: not measurement.could_hide_leaf()) {
       :settled(fix) => {
         proof is_accurate_if_near_truth(fix.millimeters, measurement.windows)
-        prove not measurement.has_weak_reading or reference.window(tones.sixth) returned _
-        prove fix.accepted.count(window => window is not none)
-          >= if measurement.has_weak_reading { 6 } else { 5 }
+        prove every read: Tone {
+          not measurement.has_read(read) or measurement.windows[Int(read)] is not none
+        }
+
+        proof accepts_enough(fix, measurement.windows, measurement.has_weak_reading)
         return fix.millimeters
       }
       :contradictory => fail :disagreement
@@ -229,17 +228,24 @@ fn Rangefinder.settle(edit self, edit measurement: Measurement) -> Position fail
 
 // Reads one tone, and refuses an echo that's no use for a lone surface.
 fn Rangefinder.read(edit self, tone: Tone, edit measurement: Measurement) fails Refusal {
+  proved require not measurement.has_read(tone) and not measurement.is_uneven()
+
+  // Proof steps: what each time around the loop in `settle` does.
   claim every Instrument.shoot(shot, _) returned _ { shot == tone }
-  claim if succeeds { reference.window(tone) returned _ }
-  claim keeps_new_references(@references)
+  claim keeps_new_references(@references) and are_kept_or_new(@references, old @references)
   claim are_others_untouched(tone, @references, old @references)
+  claim adds_real_reading(tone, measurement, old measurement, old @references)
+  claim if succeeds { adds_window(tone, measurement, old measurement) }
+  claim if succeeds {
+    narrows_brightness(measurement.possible, old measurement.possible)
+  }
 
   claim if fails reason { reason == :leaf_in_beam or is_true_reason(reason) }
+  claim if fails reason and could_be_pair(reason, measurement) { measurement.has_read(tone) }
   claim if fails :leaf_in_beam and not has_flickered() {
-    measurement.is_uneven()
-      and if old measurement.possible is some(possible) {
-        every truth in possible.least..=possible.most { not could_give_every_echo(truth) }
-      }
+    if old measurement.possible is some(possible) {
+      every truth in possible.least..=possible.most { not could_give_every_echo(truth) }
+    }
   }
 
   // The echo comes first, so that no shot is spent on a reference if there's nothing to correct.

@@ -65,13 +65,7 @@ pub fn Rangefinder.measure_past_leaf(edit self, range: Range = Range {}) -> Sigh
   }
 
   // **1.2 MHz and then 246 MHz** are read again first, and compared with those same readings.
-  claim before placing.place(readings) {
-    (rereading.has_changed returned true
-        or rereading.has_changed(tone: :mhz_1) returned false
-          and rereading.has_changed(tone: :mhz_246) returned false)
-      and every rereading.has_changed(tone, first) returned _ { first == readings[Int(tone)] }
-  }
-
+  claim before placing.place(readings) { rereading.have_both_been_checked(readings) }
   claim before rereading.has_changed(tone, _) {
     not rereading.has_changed(tone: tone) called
       and (tone == :mhz_1 or tone == :mhz_246 and rereading.has_changed returned false)
@@ -96,10 +90,7 @@ pub fn Rangefinder.measure_past_leaf(edit self, range: Range = Range {}) -> Sigh
   claim are_kept_or_new(@references, old @references)
 
   // **The laser** is on for every shot, and off after every answer or refusal.
-  claim before Instrument.shoot(_, _) {
-    Instrument.laser_on returned :ready and Instrument.laser_off never called
-  }
-
+  claim before Instrument.shoot(_, _) { laser.is_on() }
   claim after Instrument.laser_on() returned _ { Instrument.laser_off called }
   claim terminates
 
@@ -124,6 +115,9 @@ fn Rangefinder.survey(edit self) -> Survey fails Refusal {
   var measurement = Measurement()
   distance = @find_distance(edit measurement) catch refusal {
     if not could_be_pair(refusal, measurement) { fail refusal }
+
+    // The proof that each tone is read again with its own first reading is slow without this.
+    prove rereading.has_changed never called
     return @survey_pair(refusal, edit measurement)
   }
 
@@ -133,10 +127,22 @@ fn Rangefinder.survey(edit self) -> Survey fails Refusal {
 // Reads the tones that are left, and then checks that the scene has held still.
 fn Rangefinder.survey_pair(edit self, refusal: Refusal, edit measurement: Measurement) -> Survey
     fails Refusal {
+  // Proof steps, for the promises about which tones are read again.
+  claim if succeeds {
+    result is :unsettled(given, readings, has_changed)
+      and given == refusal
+      and rereading.have_both_been_checked(readings)
+      and has_changed == (rereading.has_changed returned true)
+  }
+
+  claim before Attenuator.catch_echo(_, tone) {
+    not (old measurement).has_read(tone) and is_unread(tone) and not rereading.has_changed called
+  }
+
   for slot, tone in Tone.all {
     // This is why `all_eight` finds a reading in every slot.
     invariant every done in 0..slot { measurement.readings[done] is not none }
-    invariant are_real_readings(measurement, old @references) and covers_every_shot(measurement)
+    invariant adds_the_rest(measurement, old measurement, old @references)
     invariant keeps_new_references(@references) and are_kept_or_new(@references, old @references)
 
     if not measurement.has_read(tone) { measurement.add(tone, @read_any_echo(tone)) }
@@ -155,6 +161,7 @@ fn could_be_pair(refusal: Refusal, measurement: Measurement) -> Bool {
 
 // Reads a tone however faint its echo is, since two echoes can cancel.
 fn Rangefinder.read_any_echo(edit self, tone: Tone) -> Reading fails Refusal {
+  // Proof steps, for the loop in `survey_pair`.
   claim every Instrument.shoot(shot, _) returned _ { shot == tone }
   claim if succeeds { is_reading_of(tone, result, old @references.kept(tone)) }
   claim keeps_new_references(@references) and are_kept_or_new(@references, old @references)

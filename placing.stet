@@ -32,6 +32,7 @@ spec fn keeps_lone_surface(placed: Placed, readings: Readings) -> Bool {
 }
 
 pub fn place(readings: Readings) -> Placed {
+  // **A lone surface** is never placed as a pair, or in the wrong place.
   claim keeps_lone_surface(result, readings)
   claim if result is :both(nearer, farther) { nearer < farther }
 

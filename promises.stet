@@ -1,7 +1,10 @@
-// The terms that the claims on the three ways to measure use. Most are about the calls made so far
-// in one measurement or series.
+// The terms that the promises of the three ways to measure are worded in. Most are about the calls
+// made so far in one measurement or series. Their numbers are written out, so that a change to the
+// code's constants can't change a promise. A term about one module's own job is in that module.
 
 part of rangefinder
+
+// These are about a distance, and the readings behind it.
 
 // The slots hold the window of every reading that this measurement has taken, and nothing else.
 spec fn are_the_windows(windows: Windows) -> Bool {
@@ -61,10 +64,7 @@ spec fn are_equally_bright() -> Bool {
   }
 }
 
-spec fn fits_every_echo(seen: Brightness) -> Bool {
-  seen.least <= seen.most
-    and every brightness.of(_, _) returned one { one.least <= seen.least and seen.most <= one.most }
-}
+// These are about a refusal.
 
 spec fn is_true_reason(reason: Refusal) -> Bool {
   match reason {
@@ -85,6 +85,7 @@ spec fn is_true_reason(reason: Refusal) -> Bool {
   }
 }
 
+// The last echo is one that was caught again, if there is one.
 spec fn is_stale_for_last_echo() -> Bool {
   (last rereading.catch_again(tone, _) returned some(echo)
       and is_new_reference_stale(tone, echo.sample))
@@ -114,13 +115,17 @@ spec fn has_flickered() -> Bool {
 // Some distance agrees with every reading so far, or with all but one.
 spec fn could_be_settled() -> Bool {
   any distance in 0..120_000 {
-    any bad in 0..slot_count {
-      every reference.window(tone, _, _) returned window {
-        Int(tone) == bad or unwrap.allows(window, distance)
-      }
-    }
+    any bad in 0..slot_count { do_others_allow(bad, distance) }
   }
 }
+
+spec fn do_others_allow(bad: Int, distance: Int) -> Bool {
+  every reference.window(tone, _, _) returned window {
+    Int(tone) == bad or unwrap.allows(window, distance)
+  }
+}
+
+// These are about why a shot is taken.
 
 // Every tone that was shot at has given its reading.
 spec fn is_between_tones() -> Bool {
@@ -141,6 +146,8 @@ spec fn needs_reference(tone: Tone, kept: Reference?) -> Bool {
 spec fn is_unread(tone: Tone) -> Bool {
   every Instrument.shoot(shot, _) returned _ { shot != tone }
 }
+
+// These are about a series.
 
 spec fn is_instrument_to_blame() -> Bool {
   Rangefinder.take_round failed :instrument_fault or Rangefinder.take_round failed :bad_reference

@@ -4,6 +4,10 @@
 // - `measure`, in ordinary.stet
 // - `measure_past_leaf`, in past_leaf.stet
 // - `measure_series`, in series.stet.
+//
+// The promises are the claims under bold headings. Nearly all are on those three, and are worded in
+// the terms of promises.stet. rereading.stet, placing.stet and `take_round` have the rest. Any
+// other claim is a step in their proofs, or says what one small function does.
 
 pub module
 

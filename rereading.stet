@@ -24,7 +24,11 @@ pub fn has_surface_changed(settled: Measurement, edit references: References) ->
 // The tone that was read first has had the longest to change, but it takes a fine one to show a
 // surface that has only moved a few centimeters.
 pub fn has_pair_changed(readings: Readings, edit references: References) -> Bool fails Refusal {
+  // Proof steps, for the promises about measuring past a leaf.
   claim keeps_new_references(references) and are_kept_or_new(references, old references)
+  claim if succeeds {
+    have_both_been_checked(readings) and result == (has_changed returned true)
+  }
 
   has_changed(:mhz_1, readings[Int(Tone.mhz_1)], edit references)
     or has_changed(:mhz_246, readings[Int(Tone.mhz_246)], edit references)
@@ -32,21 +36,24 @@ pub fn has_pair_changed(readings: Readings, edit references: References) -> Bool
 
 // Reads a tone again, and says whether the scene is no longer the one that gave its first reading.
 fn has_changed(tone: Tone, first: Reading, edit references: References) -> Bool fails Refusal {
+  // **Only this tone** is shot at, and only its reference may be replaced.
   claim every Instrument.shoot(shot, _) returned _ { shot == tone }
   claim keeps_new_references(references) and are_kept_or_new(references, old references)
   claim are_others_untouched(tone, references, old references)
+
+  // **A refusal** gives a true reason.
   claim if fails reason {
     match reason {
       :too_bright => has_run_out_of_attenuation()
       :bad_reference => is_new_reference_bad()
-      :drifting =>
-        last catch_again(_, _) returned some(echo) and is_new_reference_stale(tone, echo.sample)
+      :drifting => last catch_again(caught, _) returned some(echo)
+        and is_new_reference_stale(caught, echo.sample)
       :instrument_fault => Instrument.shoot returned :fault
       else => false
     }
   }
 
-  // It has changed if it now saturates, or differs from a new reading with a fresh reference.
+  // **It has changed** if it now saturates, or differs from a new reading with a fresh reference.
   claim before catch_again(caught, echo) { caught == tone and echo == first.echo }
   claim before differ(compared, one, other) {
     compared == tone and one == first and is_reading_of(tone, other, old references.kept(tone))
@@ -57,7 +64,7 @@ fn has_changed(tone: Tone, first: Reading, edit references: References) -> Bool 
       and (result or differ returned false)
   }
 
-  // The only other shot replaces a missing or stale reference.
+  // **The only other shot** replaces a missing or stale reference.
   claim before Instrument.shoot(_, beam) {
     if catch_again returned _ {
       beam == :internal
@@ -73,6 +80,7 @@ fn has_changed(tone: Tone, first: Reading, edit references: References) -> Bool 
 // Catches a tone's echo again at the attenuation that it had, or returns none if it has grown so
 // bright that it saturates.
 fn catch_again(tone: Tone, first: Echo) -> Echo? fails Refusal {
+  // **The echo** is the last shot's, and is unsaturated.
   claim if succeeds and result is some(echo) {
     last Instrument.shoot(shot, beam) returned :sample(sample)
       and shot == tone
@@ -81,7 +89,7 @@ fn catch_again(tone: Tone, first: Echo) -> Echo? fails Refusal {
       and sample.strength < 4_095
   }
 
-  // A still scene is never taken to have grown brighter.
+  // **A still scene** is never taken to have grown brighter.
   claim if succeeds and result is none {
     last Instrument.shoot(shot, beam) returned :sample(sample)
       and shot == tone
@@ -90,6 +98,7 @@ fn catch_again(tone: Tone, first: Echo) -> Echo? fails Refusal {
       and not could_saturate(first, setting)
   }
 
+  // **The attenuation** is the first echo's, or one step higher if noise could have saturated that.
   claim before Instrument.shoot(shot, beam) {
     shot == tone and beam is :outside(setting) and is_setting_for_repeat(first, setting)
   }
@@ -157,4 +166,11 @@ spec fn is_setting_for_repeat(first: Echo, setting: Int) -> Bool {
       and sample.strength >= 4_095
       and could_saturate(first, first.attenuation)
   }
+}
+
+// One of the two tones had changed, or neither had, and each was compared with these readings.
+pub spec fn have_both_been_checked(readings: Readings) -> Bool {
+  (has_changed returned true
+      or has_changed(tone: :mhz_1) returned false and has_changed(tone: :mhz_246) returned false)
+    and every has_changed(tone, first) returned _ { first == readings[Int(tone)] }
 }

@@ -114,6 +114,8 @@ fn ends_series(refusal: Refusal) -> Bool { refusal is :instrument_fault | :bad_r
 
 fn summarize(rounds: [Round]) -> Series {
   proved require 1 <= rounds.size <= 20
+
+  // Proof steps, for the promises about the three numbers.
   claim is_summary(result, rounds)
   claim any round in rounds { round.distance <= result.mean }
   claim any round in rounds { round.distance >= result.mean }
