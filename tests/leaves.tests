@@ -64,7 +64,7 @@ test "two leaves close to the wall don't blend with it" {
   expect blends == []
 }
 
-// The seed is fixed, since README.md admits a blend in a few scenes out of a hundred million.
+// The seed is fixed, since LIMITS.md admits that several leaves can look like one surface.
 test "two or three leaves anywhere in the beam don't blend with the wall" {
   var rig = Rig([]), rng = random.new(1)
   leaves = each(2, 3)
